@@ -1,0 +1,124 @@
+// The board holds a puzzle's tiles, and knows where each one is laid.
+import ../music/scale { highest_pitch, lowest_pitch }
+import ../music/tile { Flip, Pose, Tile, ticks_per_beat }
+
+// The beat on which a tile starts, counted from 0, and the pitch of its lowest note.
+pub data Spot { beat: Int, floor: Int }
+
+// A piece with no spot is in the tray.
+pub data Piece { tile: Tile, spot: Spot? = none }
+
+pub fn Piece.covers(self, beat: Int) -> Bool {
+  @spot is some(spot) and spot.beat <= beat < spot.beat + @tile.beats
+}
+
+pub fn Piece.overlaps(self, other: Piece) -> Bool {
+  mine = @spot else return false
+  theirs = other.spot else return false
+  mine.beat < theirs.beat + other.tile.beats and theirs.beat < mine.beat + @tile.beats
+}
+
+pub fn fits(tile: Tile, spot: Spot, beats: Int) -> Bool {
+  0 <= spot.beat <= beats - tile.beats and lowest_pitch <= spot.floor <= highest_pitch - tile.height
+}
+
+pub type Board { pub readonly beats: Size, pub readonly pieces: List<Piece> }
+  // No tile sticks out of the board.
+  claim every piece in @pieces {
+    if piece.spot is some(spot) { fits(piece.tile, spot, @beats) }
+  }
+  // No two tiles sound at once.
+  claim every i, a in @pieces {
+    every j, b in @pieces { i == j or not a.overlaps(b) }
+  }
+
+// The tiles start in the tray, and it takes all of them to fill the board.
+pub fn Board.new(tiles: [Tile]) -> Board {
+  Board { beats: tiles.sum(tile => Int(tile.beats)), pieces: tiles.map(tile => Piece { tile }) }
+}
+
+// Lays a tile, and sends any that were in its way to the tray. Returns false, and changes nothing,
+// if it would stick out.
+pub fn Board.lay(edit self, index: Int, spot: Spot) -> ignorable Bool {
+  require 0 <= index < @pieces.size
+  spec laid_piece = Piece { tile: old @pieces[index].tile, spot }
+  claim result == fits(laid_piece.tile, spot, @beats)
+  claim @beats == old @beats and @pieces.size == old @pieces.size
+  claim if result { @pieces[index] == laid_piece } else { identical(self, old self) }
+  claim every i, was in old @pieces {
+    if result and i != index {
+      @pieces[i] == if was.overlaps(laid_piece) { Piece { tile: was.tile } } else { was }
+    }
+  }
+
+  if not fits(@pieces[index].tile, spot, @beats) { return false }
+  laid = Piece { tile: @pieces[index].tile, spot }
+  @pieces =
+    @pieces.map(piece => if piece.overlaps(laid) { Piece { tile: piece.tile } } else { piece })
+  @pieces[index] = laid
+  true
+}
+
+pub fn Board.take_back(edit self, index: Int) { @pieces[index].spot = none }
+
+pub fn Board.flip(edit self, index: Int, flip: Flip) {
+  @pieces[index].tile = @pieces[index].tile.flipped(flip)
+}
+
+pub fn Board.set_pose(edit self, index: Int, pose: Pose) {
+  @pieces[index].tile = @pieces[index].tile.in_pose(pose)
+}
+
+spec fn after_flip(board: Board, index: Int, flip: Flip) -> Board {
+  require 0 <= index < board.pieces.size
+
+  var after = board
+  after.flip(index, flip)
+  after
+}
+
+// This is the flip that the player makes, of a tile that's laid or in the tray.
+pub proof fn flipping_twice_restores_the_board(board: Board, index: Int, flip: Flip) {
+  require 0 <= index < board.pieces.size
+  claim after_flip(after_flip(board, index, flip), index, flip) == board
+}
+
+// The index of the piece that's laid over a beat.
+pub fn Board.piece_at(self, beat: Int) -> Int? {
+  claim every i, piece in @pieces { piece.covers(beat) == (result == i) }
+
+  @pieces.find_where(piece => piece.covers(beat))
+}
+
+// The pitch of the melody at a tick, or none where there's a gap.
+pub fn Board.pitch_at(self, tick: Int) -> Int? {
+  spec beat = tick.floor_div(ticks_per_beat)
+  claim (result is none) == every piece in @pieces { not piece.covers(beat) }
+  claim every piece in @pieces {
+    if piece.covers(beat) and piece.spot is some(spot) {
+      result == spot.floor + piece.tile.step_at(tick - spot.beat * ticks_per_beat)
+    }
+  }
+
+  piece = @pieces[try @piece_at(tick.floor_div(ticks_per_beat))]
+  spot = try piece.spot
+  spot.floor + piece.tile.step_at(tick - spot.beat * ticks_per_beat)
+}
+
+// A note of the melody, where it's heard.
+pub data LaidNote { tick: Int, pitch: Int, length: Int }
+
+pub fn Piece.melody(self) -> List<LaidNote> {
+  spot = @spot else return []
+  var notes = List<LaidNote>(), tick = spot.beat * ticks_per_beat
+  for note in @tile.notes {
+    notes.push(LaidNote { tick, pitch: spot.floor + note.step, length: note.length })
+    tick += note.length
+  }
+
+  notes
+}
+
+pub fn Board.melody(self) -> List<LaidNote> {
+  @pieces.flat_map(piece => piece.melody()).sorted_by(note => note.tick)
+}

@@ -12,3 +12,8 @@ pub fn is_home(pitch: Int) -> Bool { pitch % steps_per_octave == 0 }
 pub fn agrees(pitch: Int, bass: Int) -> Bool {
   (pitch - bass).floor_mod(steps_per_octave) is 0 | 2 | 4
 }
+
+pub type Mode = major | minor
+
+// `home` is a MIDI note number, in which 60 is middle C and each semitone counts one.
+pub data MusicalKey { home: Int, mode: Mode }

@@ -1,0 +1,44 @@
+import ./board { Spot }
+import ./helpers { starts }
+import ./rules
+
+test "each puzzle's tiles fill its bars, and the tune that they came from is accepted" {
+  tried = puzzles[each(0..puzzles.size)]
+  original = tried.original_board()
+  expect original.beats == tried.rulebook().beats()
+  expect original.beats % tried.meter.beats_per_bar == 0
+  expect rules.complaints(tried.rulebook(), original) == []
+  expect rules.is_accepted(tried.rulebook(), original) and tried.is_original(original)
+}
+
+test "each phrase is dealt once, out of order, and no puzzle opens solved" {
+  tried = puzzles[each(0..puzzles.size)]
+  order = tried.deal.map(dealt => dealt.phrase)
+  expect order.sorted() == List.filled_by(tried.phrases.size, i => i) and order != order.sorted()
+  expect not rules.is_accepted(tried.rulebook(), tried.opening_board())
+}
+
+test "each puzzle is found by its own id" {
+  for index, listed in puzzles { expect find(listed.id) == index }
+  expect find("nowhere") is none
+}
+
+test "the first puzzle opens with two tiles laid, and one flip mends the second" {
+  first = puzzles[0]
+  var opening = first.opening_board()
+  expect starts(opening) == [4, -1, 0, -1]
+  expect rules.complaints(first.rulebook(), opening).map(it => it.beat) == [4, 6]
+  opening.flip(0, :backward)
+  expect rules.complaints(first.rulebook(), opening) == []
+}
+
+test "the original is recognized with two like tiles exchanged, but not with one a step higher" {
+  first = puzzles[0]
+  var made = first.original_board()
+  (one, other) = (made.pieces[2].spot else panic("laid"), made.pieces[3].spot else panic("laid"))
+  made.lay(2, other)
+  made.lay(3, one)
+  expect first.is_original(made)
+  made.lay(3, Spot { ..one, floor: one.floor + 1 })
+  expect not first.is_original(made)
+}

@@ -1,0 +1,81 @@
+// A puzzle is a well-known tune that has been cut into tiles, shuffled and flipped.
+import ../music/notation { Phrase }
+import ../music/scale { MusicalKey }
+import ../music/tile { Pose, Tile }
+import ./board { Board, Spot }
+import ./rules { Meter, Rulebook }
+
+pub table Chapter | title: Str  | widest_join: Int | ends_at_home: Bool {
+  foothills       | "Foothills" | 2                | false
+  ridges          | "Ridges"    | 2                | true
+  summits         | "Summits"   | 1                | true
+}
+
+// A tile in the tray: which of the tune's phrases it is, and how it has been flipped.
+pub data Dealt { phrase: Int, pose: Pose }
+
+// The player sees `name` and `clue` from the start, and `source` once they've made a tune.
+// `bass` and `phrases` are in the shorthand of music/notation.stet, and `tempo` is in beats a
+// minute. The first `head_start` phrases begin on the board, though they may have been flipped.
+pub data Puzzle {
+  key id: Text,
+  name: Text,
+  clue: Text,
+  source: Text,
+  chapter: Chapter,
+  musical_key: MusicalKey,
+  tempo: Int,
+  meter: Meter,
+  bass: Text,
+  phrases: List<Text>,
+  deal: List<Dealt>,
+  head_start: Int = 0,
+}
+
+pub fn Puzzle.rulebook(self) -> Rulebook {
+  Rulebook {
+    meter: @meter,
+    bass: @bass.bytes.filter_map(notation.read_pitch),
+    widest_join: @chapter.widest_join,
+    ends_at_home: @chapter.ends_at_home,
+  }
+}
+
+fn Puzzle.phrase(self, number: Int) -> Phrase {
+  notation.read_phrase(@phrases[number]) else panic("a puzzle's phrase is miswritten")
+}
+
+// Where a phrase was before the tune was cut up.
+fn Puzzle.original_spot(self, number: Int) -> Spot {
+  var beat = 0
+  for earlier in 0..number { beat += @phrase(earlier).tile.beats }
+  Spot { beat, floor: @phrase(number).floor }
+}
+
+// Every tile is in the tray, as it was dealt.
+pub fn Puzzle.empty_board(self) -> Board {
+  Board(@deal.map(dealt => @phrase(dealt.phrase).tile.in_pose(dealt.pose)))
+}
+
+pub fn Puzzle.opening_board(self) -> Board {
+  var opening = @empty_board()
+  for index, dealt in @deal {
+    if dealt.phrase < @head_start { opening.lay(index, @original_spot(dealt.phrase)) }
+  }
+
+  opening
+}
+
+// The tune that the tiles were cut from.
+pub fn Puzzle.original_board(self) -> Board {
+  var original = @empty_board()
+  for index, dealt in @deal {
+    original.set_pose(index, Pose {})
+    original.lay(index, @original_spot(dealt.phrase))
+  }
+
+  original
+}
+
+// This goes by the sound, since tiles can look alike and some are the same both ways round.
+pub fn Puzzle.is_original(self, made: Board) -> Bool { made.melody() == @original_board().melody() }

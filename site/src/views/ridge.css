@@ -1,0 +1,20 @@
+.ridge {
+  position: absolute;
+  inset: 0;
+  width: 100%;
+  height: 100%;
+  max-width: none;
+  pointer-events: none;
+}
+
+.slope { fill: var(--tile); opacity: 0.62; }
+
+.crest, .note {
+  fill: none;
+  stroke-linecap: round;
+  stroke-linejoin: round;
+  vector-effect: non-scaling-stroke;
+}
+
+.crest { stroke: var(--tile); stroke-width: 2.5px; }
+.note { stroke: color-mix(in oklab, var(--tile) 30%, white); stroke-width: var(--note-size); }

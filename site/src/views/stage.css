@@ -1,0 +1,94 @@
+.stage {
+  --edge: clamp(0.5rem, 2.6vw, 2rem);
+  position: relative;
+  overflow: hidden;
+  border-radius: 1rem;
+  background:
+    radial-gradient(1px 1px at 30px 40px, #fff9, transparent) 0 0 / 173px 131px,
+    radial-gradient(1.5px 1.5px at 120px 90px, #fff7, transparent) 0 0 / 241px 197px,
+    linear-gradient(#10143a, #232a63 55%, #4b3a78 85%);
+  box-shadow: 0 0 0 1px #ffffff1a, 0 1rem 3rem #0006;
+  user-select: none;
+}
+
+.bars {
+  position: relative;
+  display: flex;
+  margin: 0 var(--edge);
+  padding: 0.5rem 0 0.25rem;
+  list-style: none;
+  font-size: clamp(0.6rem, 1.6vw, 0.75rem);
+  color: #c9cdf5;
+  white-space: nowrap;
+}
+
+.bars li { flex: 1; min-width: 0; margin: 0; padding-left: 0.2em; }
+
+.sky {
+  position: relative;
+  height: calc(12 * var(--row));
+  margin: 0 var(--edge);
+  container-type: inline-size;
+}
+
+.sky > * { --note-size: clamp(5px, 46cqw / var(--ticks), 11px); }
+
+.guides { position: absolute; inset: 0; width: 100%; height: 100%; }
+.guides line { vector-effect: non-scaling-stroke; }
+.row-line { stroke: #ffffff0f; }
+.bar-line { stroke: #ffffff30; }
+
+/* A laid tile stands on a mountain that fades down into the lake. */
+.laid {
+  position: absolute;
+  bottom: 0;
+  pointer-events: none;
+  display: flex;
+  flex-direction: column;
+  transition: left 0.14s ease-out, top 0.14s ease-out;
+}
+
+.laid::after {
+  content: "";
+  flex: 1;
+  background: linear-gradient(var(--tile), transparent 130%);
+  opacity: 0.28;
+}
+
+.tile {
+  position: relative;
+  display: block;
+  width: 100%;
+  height: calc(var(--tile-rows) * var(--row));
+  min-height: 0;
+  padding: 0;
+  border-radius: 6px 6px 0 0;
+  background: color-mix(in oklab, var(--tile) 13%, transparent);
+  box-shadow: inset 0 0 0 1px color-mix(in oklab, var(--tile) 55%, transparent);
+  pointer-events: auto;
+}
+
+.ring, .house { position: absolute; pointer-events: none; }
+
+.ring {
+  width: calc(var(--note-size) * 2);
+  aspect-ratio: 1;
+  translate: -50% -50%;
+  border: 1.5px solid #ffe9a873;
+  border-radius: 50%;
+  transition: box-shadow 0.2s, border-color 0.2s;
+}
+
+.ring.lit { border: 2px solid #fff6d6; box-shadow: 0 0 12px 3px #ffd966b0; }
+
+.house {
+  left: 100%;
+  display: grid;
+  place-items: center;
+  width: var(--edge);
+  translate: 0 -50%;
+  font-size: min(1.2rem, var(--edge) - 2px);
+  color: #ffe9a8a0;
+}
+
+.house.lit { color: #fff6d6; filter: drop-shadow(0 0 5px #ffd966); }

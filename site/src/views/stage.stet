@@ -1,0 +1,85 @@
+// The board, drawn as a sky for the tiles above a lake for the bass line.
+import icons { Icon }
+import ../game
+import ../music/scale { highest_pitch, lowest_pitch }
+import ../music/tile { Tile, ticks_per_beat }
+import ../puzzle/board { Spot }
+import ../words
+import ./geometry { percent, rows, x_of, y_of }
+import ./lake { Lake }
+import ./ridge { Ridge }
+
+live beats = game.board.beats
+live ticks = @beats * ticks_per_beat
+
+pub view Stage() {
+  <section class="stage" aria-label="The board" style.--ticks={@ticks}>
+    <ol class="bars" aria-hidden="true">
+      for bar in 1..=@beats / game.rulebook.meter.beats_per_bar { <li>"Bar {bar}"</li> }
+    </ol>
+    <div id="sky" class="sky">
+      <Guides/>
+      for index, piece in game.board.pieces key index {
+        if piece.spot is some(spot) {
+          <LaidTile index={index} laid={piece.tile} spot={spot}/>
+        }
+      }
+      <Rings/>
+    </div>
+    <Lake/>
+  </section>
+}
+
+view Guides() {
+  <svg class="guides" viewBox="0 0 {@ticks} {rows}" preserveAspectRatio="none" aria-hidden="true">
+    for pitch in lowest_pitch..=highest_pitch {
+      <line class="row-line" x1="0" x2={@ticks} y1={y_of(pitch)} y2={y_of(pitch)}/>
+    }
+    for tick in 0..@ticks by game.rulebook.meter.beats_per_bar * ticks_per_beat if tick > 0 {
+      <line class="bar-line" x1={tick} x2={tick} y1="0" y2={rows}/>
+    }
+  </svg>
+}
+
+view LaidTile(index: Int, laid: Tile, spot: Spot) {
+  <div
+    class="laid color-{index}"
+    style.left="{percent(F64(spot.beat), @beats)}%"
+    style.width="{percent(F64(laid.beats), @beats)}%"
+    style.top="{percent(F64(highest_pitch - spot.floor - laid.height), rows)}%"
+  >
+    <button
+      class="plain tile"
+      aria-label="{words.tile_name(index)} at {words.beat_name(game.rulebook.meter, spot.beat)}"
+      style.--tile-rows={laid.height + 1}
+    >
+      <Ridge drawn={laid}/>
+    </button>
+  </div>
+}
+
+// The rings and houses show where rules 2 and 3 want the melody to be.
+view Rings() {
+  for beat in 0..@beats if game.rulebook.is_strong(beat) {
+    tick = beat * ticks_per_beat
+    for pitch in lowest_pitch..=highest_pitch if scale.agrees(pitch, game.rulebook.bass_at(beat)) {
+      <span
+        class="ring"
+        class.lit={game.board.pitch_at(tick) == pitch}
+        style.left="{percent(x_of(tick), @ticks)}%"
+        style.top="{percent(y_of(pitch), rows)}%"
+      ></span>
+    }
+  }
+  if game.rulebook.ends_at_home {
+    for pitch in lowest_pitch..=highest_pitch if scale.is_home(pitch) {
+      <span
+        class="house"
+        class.lit={game.board.pitch_at(@ticks - 1) == pitch}
+        style.top="{percent(y_of(pitch), rows)}%"
+      >
+        <Icon name={icons.house}/>
+      </span>
+    }
+  }
+}

@@ -5,6 +5,9 @@
 :root {
   --radius: 0.6rem;
   --font-heading: "Iowan Old Style", "Palatino Linotype", Palatino, Georgia, serif;
+  --background: #0b0d24;
+  --card: #171b3d;
+  --popover: #1d2249;
   --panel: #171b3d;
   --good: #7fe3b0;
   --bad: #ff6b6b;
@@ -12,8 +15,6 @@
   --row: clamp(20px, (100dvh - 450px) / 12, 36px);
   color-scheme: dark;
 }
-
-body { background: #0b0d24; }
 
 /* These are in the order of the names in words.stet. */
 .color-0 { --tile: #ffb547; }
@@ -32,6 +33,7 @@ body { background: #0b0d24; }
 .workbench { display: grid; grid-template-columns: minmax(0, 1fr) 20rem; gap: 1.25rem; align-items: start; }
 .play-area { display: grid; grid-template-columns: minmax(0, 1fr); gap: 0.75rem; }
 
+.puzzle-bar { display: flex; flex-wrap: wrap; align-items: center; justify-content: space-between; gap: 0.5rem; }
 .puzzle-title h2 { margin: 0; font-size: 1.25rem; }
 .puzzle-title p { margin: 0; color: var(--muted-foreground); }
 

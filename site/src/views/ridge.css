@@ -1,4 +1,9 @@
-.ridge {
+/* The drawing is already flipped, so these two mirrors cancel out. Only the outer one takes time to
+   follow a flip, and that's what shows the tile turning over. */
+.turntable { transition: scale 0.3s ease-in-out; }
+
+.turntable, .ridge {
+  scale: var(--across) var(--down);
   position: absolute;
   inset: 0;
   width: 100%;

@@ -68,6 +68,8 @@
   pointer-events: auto;
 }
 
+.tile[aria-pressed="true"] { box-shadow: inset 0 0 0 2px white, 0 0 20px -2px var(--tile); }
+
 .ring, .house { position: absolute; pointer-events: none; }
 
 .ring {

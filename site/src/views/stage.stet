@@ -51,7 +51,9 @@ view LaidTile(index: Int, laid: Tile, spot: Spot) {
     <button
       class="plain tile"
       aria-label="{words.tile_name(index)} at {words.beat_name(game.rulebook.meter, spot.beat)}"
+      aria-pressed={game.selected == index}
       style.--tile-rows={laid.height + 1}
+      on.click={game.select(index)}
     >
       <Ridge drawn={laid}/>
     </button>

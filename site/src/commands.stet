@@ -1,0 +1,55 @@
+// One list of commands feeds the buttons and the keys, so that they can't disagree.
+import widgets/shortcuts
+import ./game
+import ./music/scale { highest_pitch, lowest_pitch }
+
+pub table Command | label: Str    | keys: Str {
+  backward        | "Backward"    | "b"
+  upside_down     | "Upside down" | "u"
+  higher          | "Higher"      | "up"
+  lower           | "Lower"       | "down"
+  earlier         | "Earlier"     | "left"
+  later           | "Later"       | "right"
+  lay_down        | "Lay down"    | "l"
+  take_back       | "Take back"   | "backspace"
+  clear           | "Clear"       | "c"
+  undo            | "Undo"        | "mod+z"
+  redo            | "Redo"        | "mod+shift+z"
+}
+
+pub const key_bindings: List<shortcuts.Command<Command>> = Command.all.map(command => {
+  shortcuts.Command { id: command, label: command.label, keys: command.keys }
+})
+
+pub fn is_available(command: Command) -> Bool {
+  piece = game.selected_piece
+  match command {
+    :backward | :upside_down => true
+    :higher => piece.spot is some(spot) and spot.floor + piece.tile.height < highest_pitch
+    :lower => piece.spot is some(spot) and spot.floor > lowest_pitch
+    :earlier => piece.spot is some(spot) and spot.beat > 0
+    :later => piece.spot is some(spot) and spot.beat + piece.tile.beats < game.board.beats
+    :lay_down => piece.spot is none
+    :take_back => piece.spot is not none
+    :clear => game.board.pieces.any(other => other.spot is not none)
+    :undo => game.history.can_undo()
+    :redo => game.history.can_redo()
+  }
+}
+
+pub fn run(command: Command) {
+  if not is_available(command) { return }
+  match command {
+    :backward => game.flip(:backward)
+    :upside_down => game.flip(:upside_down)
+    :higher => game.slide(1)
+    :lower => game.slide(-1)
+    :earlier => game.shift(:earlier)
+    :later => game.shift(:later)
+    :lay_down => game.lay_down()
+    :take_back => game.take_back()
+    :clear => game.clear()
+    :undo => game.step_back()
+    :redo => game.step_forward()
+  }
+}

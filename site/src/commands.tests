@@ -1,0 +1,59 @@
+import test_tabs { css, open_tab }
+import ./helpers { amber, click_all, crest, drawn_at, lime, teal, violet }
+
+with test_tabs
+
+test "each flip redraws the ridge, and a second one restores it" {
+  tab = open_tab("/")
+  tab.click("Violet tile at bar 1, beat 1")
+  as_cut = crest(tab, violet)
+  tab.click("Backward")
+  expect crest(tab, violet) == "M0 0.5L0.5 0.5H1.5L2.5 1.5H3.5L4.5 2.5H5.5L6.5 2.5H7.5H8"
+  tab.click("Backward")
+  expect crest(tab, violet) == as_cut
+  tab.click("Upside down")
+  expect crest(tab, violet) == "M0 0.5L0.5 0.5H1.5L2.5 0.5H3.5L4.5 1.5H5.5L6.5 2.5H7.5H8"
+  tab.click("Upside down")
+  expect crest(tab, violet) == as_cut and drawn_at(tab, violet) == (0, 4)
+}
+
+test "a tile slides a step at a time, and stops at the top and the bottom" {
+  tab = open_tab("/")
+  tab.click("Higher")
+  expect drawn_at(tab, amber) == (4, 5)
+  for _ in 0..9 { tab.press("up") }
+  expect drawn_at(tab, amber) == (4, 8) and tab.is_disabled("Higher")
+  for _ in 0..15 { tab.press("down") }
+  expect drawn_at(tab, amber) == (4, 0) and tab.is_disabled("Lower")
+}
+
+test "a tile changes places with its neighbor, and stops at each end" {
+  tab = open_tab("/")
+  tab.click("Earlier")
+  expect drawn_at(tab, amber).0 == 0 and drawn_at(tab, violet).0 == 4 and tab.is_disabled("Earlier")
+  for _ in 0..5 { tab.press("right") }
+  expect drawn_at(tab, amber).0 == 12 and drawn_at(tab, violet).0 == 0 and tab.is_disabled("Later")
+}
+
+test "a tile in the tray can't be slid, and is laid in the first gap" {
+  tab = open_tab("/")
+  tab.click("Lime tile")
+  expect tab.is_disabled("Higher") and tab.is_disabled("Later")
+  tab.press("up")
+  expect tab.is_disabled("Undo")
+  tab.click("Lay down")
+  expect drawn_at(tab, lime).0 == 8 and tab.count(css(".slot.is-laid")) == 3
+  expect tab.is_focused("Take back")
+  tab.click("Take back")
+  expect tab.count(css(".laid")) == 2 and tab.count(css(".slot.is-laid")) == 2
+}
+
+test "clearing the board is one step, which can be undone and redone" {
+  tab = open_tab("/")
+  click_all(tab, ["Teal tile", "Lay down", "Clear"])
+  expect tab.count(css(".laid")) == 0 and tab.is_disabled("Clear")
+  tab.click("Undo")
+  expect drawn_at(tab, teal).0 == 8 and tab.count(css(".laid")) == 3
+  tab.press("control+shift+z")
+  expect tab.count(css(".laid")) == 0 and tab.is_disabled("Redo")
+}

@@ -1,0 +1,35 @@
+import test_tabs { BrowserTab, css }
+
+// The number of percent in one property of an element's style, such as its `left`.
+pub fn percent_of(tab: BrowserTab, selector: Str, property: Str) -> F64 {
+  style = tab.attribute(css(selector), "style") else panic("it has no style")
+  for declaration in style.split(';') {
+    (name, some(value)) = declaration.cut(':') else continue
+    if name.trim() == property {
+      return value.trim().replace("%", "").to_float() else panic("it isn't a percentage")
+    }
+  }
+
+  panic("it has no such property")
+}
+
+// Where a laid tile is drawn on a board of 16 beats: its first beat, and the pitch of its top row.
+pub fn drawn_at(tab: BrowserTab, color: Int) -> (Int, Int) {
+  beat = percent_of(tab, ".laid.color-{color}", "left") * 16.0 / 100.0
+  row = percent_of(tab, ".laid.color-{color}", "top") * 12.0 / 100.0
+  (beat.round().to_int_clamped(-99, 99), 8 - row.round().to_int_clamped(-99, 99))
+}
+
+pub fn crest(tab: BrowserTab, color: Int) -> Text {
+  tab.attribute(css(".laid.color-{color} .crest"), "d") else panic("it has no path")
+}
+
+pub fn click_all(tab: BrowserTab, labels: [Str]) {
+  for label in labels { tab.click(label) }
+}
+
+// The colors of the first puzzle's tiles.
+pub const amber = 0
+pub const teal = 1
+pub const violet = 2
+pub const lime = 3

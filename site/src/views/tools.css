@@ -1,0 +1,21 @@
+.tools, .board-tools { display: flex; flex-wrap: wrap; align-items: center; gap: 0.4rem; }
+.tools button { min-height: 2.5rem; }
+.tools button.icon { min-width: 2.5rem; }
+
+.chosen { min-width: 5.2rem; font-weight: 600; color: var(--tile); }
+
+.flip {
+  border-color: color-mix(in oklab, var(--tile) 70%, transparent);
+  background: color-mix(in oklab, var(--tile) 18%, transparent);
+}
+
+.flip:hover { background: color-mix(in oklab, var(--tile) 32%, transparent); }
+.place { min-width: 7.5rem; margin-left: auto; }
+
+@media (width < 48rem) {
+  .tools { display: grid; grid-template-columns: repeat(6, 1fr); }
+  .tools button { min-width: 0; min-height: 2.75rem; padding-inline: 0.3rem; grid-column: span 2; }
+  .tools button.icon { width: auto; grid-column: span 1; }
+  .tools .place { grid-area: 1 / 5 / 2 / 7; margin: 0; }
+  .chosen { display: none; }
+}

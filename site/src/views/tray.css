@@ -1,0 +1,26 @@
+.tray {
+  --note-size: clamp(5px, 0.8vw, 8px);
+  display: flex;
+  align-items: end;
+  gap: clamp(0.4rem, 1.4vw, 1rem);
+  padding: clamp(0.5rem, 1.4vw, 0.9rem);
+  border-radius: 1rem;
+  background: var(--panel);
+  user-select: none;
+}
+
+.slot {
+  position: relative;
+  flex: var(--tile-beats) 1 0;
+  min-width: 0;
+  height: calc(var(--tile-rows) * max(var(--row) * 0.6, 15px));
+  min-height: 0;
+  padding: 0;
+  border-radius: 6px;
+  background: color-mix(in oklab, var(--tile) 13%, transparent);
+  box-shadow: inset 0 0 0 1px color-mix(in oklab, var(--tile) 55%, transparent);
+  transition: opacity 0.2s;
+}
+
+.slot[aria-pressed="true"] { box-shadow: 0 0 0 2px white, 0 0 18px var(--tile); }
+.slot.is-laid { opacity: 0.22; box-shadow: none; border: 1px dashed var(--tile); }

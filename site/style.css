@@ -37,7 +37,11 @@
 .puzzle-title h2 { margin: 0; font-size: 1.25rem; }
 .puzzle-title p { margin: 0; color: var(--muted-foreground); }
 
+.side-panels { display: flex; flex-direction: column; gap: 0.75rem; }
+.panel { display: grid; gap: 0.7rem; padding: 1rem; border-radius: 1rem; background: var(--panel); }
+
 @media (width < 60rem) {
+  .side-panels { flex-direction: column-reverse; }
   .workbench { grid-template-columns: minmax(0, 1fr); }
 }
 

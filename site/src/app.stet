@@ -5,6 +5,7 @@ import ./game
 import ./views/stage { Stage }
 import ./views/tools { BoardTools, TileTools }
 import ./views/tray { Tray }
+import ./views/verdict { RuleList, Verdict }
 
 var listener = shortcuts.Listener()
 
@@ -28,6 +29,10 @@ view Page() {
         <TileTools/>
         <Tray/>
       </div>
+      <aside class="side-panels">
+        <RuleList/>
+        <Verdict/>
+      </aside>
     </main>
     <tooltips.Tooltips/>
   </div>

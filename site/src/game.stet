@@ -4,6 +4,7 @@ import ./music/tile { Flip }
 import ./puzzle/board { Board, Piece }
 import ./puzzle/catalog
 import ./puzzle/moves { Direction }
+import ./puzzle/rules
 
 pub var puzzle_index = 0
 pub var board = catalog.puzzles[0].opening_board()
@@ -14,9 +15,12 @@ pub var selected = 0
 
 pub live puzzle = catalog.puzzles[@puzzle_index]
 pub live rulebook = @puzzle.rulebook()
+pub live complaints = rules.complaints(@rulebook, @board)
 pub live selected_piece: Piece = @board.pieces[@selected]
 
 pub fn select(index: Int) { @selected = index }
+
+pub fn select_at(beat: Int) { @selected = @board.piece_at(beat) else return }
 
 // Makes a change as one step that can be undone.
 fn change(make: fn(edit Board)) {

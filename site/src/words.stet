@@ -1,5 +1,6 @@
 // How the page names things, for someone who doesn't read music.
-import ./puzzle/rules { Meter }
+import ./puzzle/board { Board }
+import ./puzzle/rules { Complaint, Meter, Rule, Rulebook }
 
 // A tile's name and color go by its place in the tray.
 table Color | title: Str {
@@ -17,4 +18,47 @@ pub fn tile_name(index: Int) -> Text { "{Color.all[index].title} tile" }
 // People count bars and beats from 1.
 pub fn beat_name(meter: Meter, beat: Int) -> Text {
   "bar {beat / meter.beats_per_bar + 1}, beat {beat % meter.beats_per_bar + 1}"
+}
+
+pub fn statement(rulebook: Rulebook, rule: Rule) -> Text {
+  match rule {
+    :smooth_joins => "Where two tiles meet, the tune moves {steps(rulebook.widest_join)} at most."
+    :strong_beats => "On {strong_beats(rulebook.meter)} of each bar, the tune passes through a ring. Those are the notes that suit the bass."
+    :end_at_home => "The last note is level with a house."
+  }
+}
+
+fn steps(count: Int) -> Text { count.with_noun("step", "steps") }
+
+table strong_beats(meter: Meter) -> Str {
+  :common          => "beats 1 and 3"
+  :march or :waltz => "beat 1"
+}
+
+pub fn complaint_heading(rulebook: Rulebook, complaint: Complaint) -> Text {
+  "At {beat_name(rulebook.meter, complaint.beat)}: {complaint.rule.title}"
+}
+
+pub fn complaint_detail(rulebook: Rulebook, board: Board, complaint: Complaint) -> Text {
+  rule = "Rule {complaint.rule.number}"
+  match complaint.rule {
+    :smooth_joins => {
+      join = rules.join_at(board, complaint.beat) else panic("a leap is always at a join")
+      way = if join.to > join.from { "up" } else { "down" }
+      "The tune leaps {way} {steps(join.steps())}. {rule} allows {rulebook.widest_join}."
+    }
+    :strong_beats => "The note clashes with the bass. {rule} wants it in a ring."
+    :end_at_home => "The tune stops away from home. {rule} wants it level with a house."
+  }
+}
+
+pub fn summary(empty_beats: Int, complaints: Int) -> Text {
+  to_fill = "{empty_beats.with_noun("beat", "beats")} to fill"
+  to_mend = "{complaints.with_noun("thing", "things")} to mend"
+  match (empty_beats, complaints) {
+    (0, 0) => "That’s a tune!"
+    (0, _) => to_mend
+    (_, 0) => to_fill
+    else => "{to_fill}, {to_mend}"
+  }
 }

@@ -26,6 +26,11 @@ pub table Rule | number: Int | title: Str {
   end_at_home  | 3           | "End at home"
 }
 
+// The rules that this puzzle states.
+pub fn Rulebook.rules(self) -> List<Rule> {
+  Rule.all.filter(rule => rule != :end_at_home or @ends_at_home)
+}
+
 pub data Complaint { beat: Int, rule: Rule }
 
 // Where one tile ends and the next begins, with the pitch on each side.
@@ -84,6 +89,8 @@ pub fn complaints(rulebook: Rulebook, board: Board) -> List<Complaint> {
   claim every complaint in result {
     0 <= complaint.beat < board.beats and is_broken(rulebook, board, complaint.beat, complaint.rule)
   }
+
+  claim every complaint in result { rulebook.rules().has(complaint.rule) }
 
   // No broken rule goes unmentioned.
   claim every beat in 0..board.beats {

@@ -31,7 +31,7 @@
   container-type: inline-size;
 }
 
-.sky > * { --note-size: clamp(5px, 46cqw / var(--ticks), 11px); }
+.sky > :global(*) { --note-size: clamp(5px, 46cqw / var(--ticks), 11px); }
 
 .guides { position: absolute; inset: 0; width: 100%; height: 100%; }
 .guides line { vector-effect: non-scaling-stroke; }

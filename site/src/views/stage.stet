@@ -7,6 +7,7 @@ import ../puzzle/board { Spot }
 import ../words
 import ./geometry { percent, rows, x_of, y_of }
 import ./lake { Lake }
+import ./marks { Marks }
 import ./ridge { Ridge }
 
 live beats = game.board.beats
@@ -25,6 +26,7 @@ pub view Stage() {
         }
       }
       <Rings/>
+      <Marks/>
     </div>
     <Lake/>
   </section>

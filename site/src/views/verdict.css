@@ -1,0 +1,36 @@
+h3 { margin: 0; font-size: 0.9rem; font-weight: 500; color: var(--muted-foreground); }
+strong, small { display: block; }
+small { font-size: 0.85rem; line-height: 1.35; color: #b9bde0; }
+
+.summary { margin: 0; font-size: 1.05rem; font-weight: 600; }
+
+.complaints, .rules { display: grid; gap: 0.7rem; margin: 0; padding: 0; list-style: none; }
+.complaints { gap: 0.4rem; max-height: 19rem; overflow-y: auto; }
+.complaints li, .rules li { margin: 0; }
+
+.rules li, .complaint { display: flex; align-items: start; gap: 0.6rem; }
+
+.complaint {
+  width: 100%;
+  padding: 0.5rem;
+  border-radius: 0.5rem;
+  background: #ff6b6b1a;
+  text-align: start;
+  outline-offset: -2px;
+}
+
+.complaint:hover { background: #ff6b6b30; }
+
+.number-badge {
+  flex: none;
+  display: grid;
+  place-items: center;
+  width: 1.4rem;
+  height: 1.4rem;
+  border-radius: 50%;
+  background: #ffffff22;
+  font-size: 0.8rem;
+  font-weight: 800;
+}
+
+.number-badge.broken { background: var(--bad); color: #2a0b14; }

@@ -1,0 +1,48 @@
+// The rules in words, and what's still wrong with the tune.
+import ../game
+import ../puzzle/rules { Complaint, Rule }
+import ../words
+
+pub view Verdict() {
+  <section class="panel" aria-label="How it's going">
+    <p class="summary" role="status">
+      {words.summary(rules.empty_beats(game.board), game.complaints.size)}
+    </p>
+    if not game.complaints.is_empty() {
+      <ul class="complaints">
+        for complaint in game.complaints key complaint {
+          <li><ComplaintButton complaint={complaint}/></li>
+        }
+      </ul>
+    }
+  </section>
+}
+
+view ComplaintButton(complaint: Complaint) {
+  <button class="plain complaint" on.click={game.select_at(complaint.beat)}>
+    <span class="number-badge broken" aria-hidden="true">"{complaint.rule.number}"</span>
+    <span>
+      <strong>{words.complaint_heading(game.rulebook, complaint)}</strong>
+      <small>{words.complaint_detail(game.rulebook, game.board, complaint)}</small>
+    </span>
+  </button>
+}
+
+pub view RuleList() {
+  <section class="panel" aria-label="The rules">
+    <h3>"Fill every bar, and keep these rules"</h3>
+    <ol class="rules">
+      for rule in game.rulebook.rules() {
+        <li>
+          <span class="number-badge" class.broken={game.complaints.any(it => it.rule == rule)}>
+            "{rule.number}"
+          </span>
+          <span>
+            <strong>{rule.title}</strong>
+            <small>{words.statement(game.rulebook, rule)}</small>
+          </span>
+        </li>
+      }
+    </ol>
+  </section>
+}

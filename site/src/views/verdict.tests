@@ -1,0 +1,63 @@
+import test_tabs { BrowserTab, css, open_tab }
+import ../helpers { click_all, percent_of }
+
+with test_tabs
+
+fn summary(tab: BrowserTab) -> Text { tab.texts(css(".summary")).join("") }
+
+test "each complaint names its beat and a rule that's stated beside it" {
+  tab = open_tab("/")
+  expect summary(tab) == "8 beats to fill, 2 things to mend"
+  expect tab.texts(css(".complaint strong"))
+    == ["At bar 2, beat 1: Smooth joins", "At bar 2, beat 3: Strong beats agree"]
+  expect tab.texts(css(".complaint small")) == [
+    "The tune leaps down 3 steps. Rule 1 allows 2.",
+    "The note clashes with the bass. Rule 2 wants it in a ring.",
+  ]
+  expect tab.texts(css(".rules strong")) == ["Smooth joins", "Strong beats agree"]
+  expect tab.is_visible("Where two tiles meet, the tune moves 2 steps at most.")
+}
+
+test "a complaint is marked on the board, where it happens" {
+  tab = open_tab("/")
+  expect tab.texts(css(".mark")) == ["1", "2"]
+
+  // The leap is from g down to d, which are the fifth and the eighth rows of twelve.
+  expect (
+    percent_of(tab, ".mark:not(.mark + .mark)", "left"),
+    percent_of(tab, ".mark:not(.mark + .mark)", "top"),
+  ) == (25.0, 50.0)
+  expect tab.attribute(css(".leap"), "y1") == "4.5" and tab.attribute(css(".leap"), "y2") == "7.5"
+
+  // The clash is an f, in the thirteenth tick of 32.
+  expect (percent_of(tab, ".mark + .mark", "left") - 39.06).abs() < 0.01
+  expect (percent_of(tab, ".mark + .mark", "top") - 45.83).abs() < 0.01
+}
+
+test "one flip mends both complaints, and lights every ring that's been reached" {
+  tab = open_tab("/")
+  expect tab.count(css(".ring.lit")) == 3
+  tab.click("Backward")
+  expect summary(tab) == "8 beats to fill"
+  expect tab.count(css(".mark")) == 0 and tab.count(css(".complaint")) == 0
+  expect tab.count(css(".ring.lit")) == 4 and tab.count(css(".smooth")) == 1
+}
+
+test "an upward leap is called one" {
+  tab = open_tab("/")
+  click_all(tab, ["Backward", "Higher", "Higher", "Higher"])
+  expect tab.is_visible("The tune leaps up 3 steps. Rule 1 allows 2.")
+}
+
+test "a complaint selects the tile that it's about" {
+  tab = open_tab("/")
+  tab.click("Lime tile")
+  tab.click(css(".complaints li:last-child button"))
+  expect tab.texts(css(".chosen")) == ["Amber tile"]
+}
+
+test "an empty board has only beats to fill" {
+  tab = open_tab("/")
+  tab.click("Clear")
+  expect summary(tab) == "16 beats to fill" and tab.count(css(".ring.lit")) == 0
+}

@@ -2,6 +2,7 @@ import widgets/shortcuts
 import widgets/tooltips
 import ./commands
 import ./game
+import ./hand
 import ./views/stage { Stage }
 import ./views/tools { BoardTools, TileTools }
 import ./views/tray { Tray }
@@ -10,6 +11,7 @@ import ./views/verdict { RuleList, Verdict }
 var listener = shortcuts.Listener()
 
 fn press_key(event: KeyEvent) {
+  if event.key == "Escape" { hand.abandon_drag() }
   if @listener.press(event, commands.key_bindings) is some(command) { commands.run(command) }
 }
 

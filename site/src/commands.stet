@@ -39,6 +39,9 @@ pub fn is_available(command: Command) -> Bool {
 
 pub fn run(command: Command) {
   if not is_available(command) { return }
+
+  // A tile can be flipped in midair, but anything else would fight the drag.
+  if game.is_dragging and command is not :backward | :upside_down { return }
   match command {
     :backward => game.flip(:backward)
     :upside_down => game.flip(:upside_down)

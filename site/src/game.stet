@@ -1,34 +1,54 @@
 // The puzzle that's being played, and every change that the player can make to it.
 import extra/undo
 import ./music/tile { Flip }
-import ./puzzle/board { Board, Piece }
+import ./puzzle/board { Board, Piece, Spot }
 import ./puzzle/catalog
 import ./puzzle/moves { Direction }
 import ./puzzle/rules
 
 pub var puzzle_index = 0
-pub var board = catalog.puzzles[0].opening_board()
+var settled = catalog.puzzles[0].opening_board()
 pub var history = undo.History<Board>.new()
 
 // The tile that the tools act on.
 pub var selected = 0
+
+// The selected tile may be in the middle of a drag, over a spot on the board or away from it.
+type Drag = over(Spot) | away
+var drag: Drag? = none
+
+// A drag shows what dropping would do, but changes nothing until the drop.
+pub live board = with_drag(@settled, @selected, @drag)
+pub live is_dragging = @drag is not none
 
 pub live puzzle = catalog.puzzles[@puzzle_index]
 pub live rulebook = @puzzle.rulebook()
 pub live complaints = rules.complaints(@rulebook, @board)
 pub live selected_piece: Piece = @board.pieces[@selected]
 
-pub fn select(index: Int) { @selected = index }
+fn with_drag(take shown: Board, index: Int, drag: Drag?) -> Board {
+  match drag {
+    some(:over(spot)) => moves.move_to(edit shown, index, spot)
+    some(:away) => shown.take_back(index)
+    none => {}
+  }
 
-pub fn select_at(beat: Int) { @selected = @board.piece_at(beat) else return }
+  shown
+}
+
+pub fn select(index: Int) {
+  if not @is_dragging { @selected = index }
+}
+
+pub fn select_at(beat: Int) { select(@board.piece_at(beat) else return) }
 
 // Makes a change as one step that can be undone.
 fn change(make: fn(edit Board)) {
-  var next = @board
+  var next = @settled
   make(edit next)
-  if next == @board { return }
-  @history.record(@board)
-  @board = next
+  if next == @settled { return }
+  @history.record(@settled)
+  @settled = next
 }
 
 pub fn flip(how: Flip) { change(next => next.flip(@selected, how)) }
@@ -39,12 +59,31 @@ pub fn shift(direction: Direction) { change(next => moves.shift(edit next, @sele
 
 pub fn lay_down() { change(next => moves.lay_down(edit next, @selected)) }
 
+pub fn lay_at(spot: Spot) { change(next => moves.move_to(edit next, @selected, spot)) }
+
 pub fn take_back() { change(next => next.take_back(@selected)) }
 
 pub fn clear() {
   change(next => for index in 0..next.pieces.size { next.take_back(index) })
 }
 
-pub fn step_back() { @history.undo(edit @board) }
+pub fn step_back() { @history.undo(edit @settled) }
 
-pub fn step_forward() { @history.redo(edit @board) }
+pub fn step_forward() { @history.redo(edit @settled) }
+
+pub fn pick_up(index: Int) {
+  @selected = index
+  @drag = :away
+}
+
+pub fn carry_to(spot: Spot?) {
+  if not @is_dragging { return }
+  @drag = if spot is some(target) { :over(target) } else { :away }
+}
+
+pub fn drop() {
+  dropped = @drag.take() else return
+  change(next => next = with_drag(next, @selected, dropped))
+}
+
+pub fn cancel_drag() { @drag = none }

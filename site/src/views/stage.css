@@ -33,7 +33,7 @@
 
 .sky > :global(*) { --note-size: clamp(5px, 46cqw / var(--ticks), 11px); }
 
-.guides { position: absolute; inset: 0; width: 100%; height: 100%; }
+.guides { position: absolute; inset: 0; width: 100%; height: 100%; pointer-events: none; }
 .guides line { vector-effect: non-scaling-stroke; }
 .row-line { stroke: #ffffff0f; }
 .bar-line { stroke: #ffffff30; }
@@ -66,6 +66,8 @@
   background: color-mix(in oklab, var(--tile) 13%, transparent);
   box-shadow: inset 0 0 0 1px color-mix(in oklab, var(--tile) 55%, transparent);
   pointer-events: auto;
+  touch-action: none;
+  cursor: grab;
 }
 
 .tile[aria-pressed="true"] { box-shadow: inset 0 0 0 2px white, 0 0 20px -2px var(--tile); }

@@ -1,6 +1,7 @@
 // The board, drawn as a sky for the tiles above a lake for the bass line.
 import icons { Icon }
 import ../game
+import ../hand
 import ../music/scale { highest_pitch, lowest_pitch }
 import ../music/tile { Tile, ticks_per_beat }
 import ../puzzle/board { Spot }
@@ -14,11 +15,11 @@ live beats = game.board.beats
 live ticks = @beats * ticks_per_beat
 
 pub view Stage() {
-  <section class="stage" aria-label="The board" style.--ticks={@ticks}>
+  <section id="stage" class="stage" aria-label="The board" style.--ticks={@ticks}>
     <ol class="bars" aria-hidden="true">
       for bar in 1..=@beats / game.rulebook.meter.beats_per_bar { <li>"Bar {bar}"</li> }
     </ol>
-    <div id="sky" class="sky">
+    <div id="sky" class="sky" on.click={if event.target_is_self { hand.tap_sky(event) }}>
       <Guides/>
       for index, piece in game.board.pieces key index {
         if piece.spot is some(spot) {
@@ -55,6 +56,7 @@ view LaidTile(index: Int, laid: Tile, spot: Spot) {
       aria-label="{words.tile_name(index)} at {words.beat_name(game.rulebook.meter, spot.beat)}"
       aria-pressed={game.selected == index}
       style.--tile-rows={laid.height + 1}
+      on.pointerdown={hand.press(index, event)}
       on.click={game.select(index)}
     >
       <Ridge drawn={laid}/>

@@ -11,8 +11,8 @@ pub view TileTools() {
     aria-label="Tools for the {words.tile_name(game.selected)}"
   >
     <span class="chosen">{words.tile_name(game.selected)}</span>
-    <Tool command={:backward} class="flip"><Icon name={icons.flip_horizontal_2}/></Tool>
-    <Tool command={:upside_down} class="flip"><Icon name={icons.flip_vertical_2}/></Tool>
+    <Tool command={:backward} class="flip"><Icon name={icons.flip_vertical_2}/></Tool>
+    <Tool command={:upside_down} class="flip"><Icon name={icons.flip_horizontal_2}/></Tool>
     <Tool command={:higher}><Icon name={icons.arrow_up}/></Tool>
     <Tool command={:lower}><Icon name={icons.arrow_down}/></Tool>
     <IconTool command={:earlier}><Icon name={icons.arrow_left}/></IconTool>

@@ -1,5 +1,4 @@
 .tray {
-  --note-size: clamp(5px, 0.8vw, 8px);
   display: flex;
   align-items: end;
   gap: clamp(0.4rem, 1.4vw, 1rem);
@@ -10,6 +9,7 @@
 }
 
 .slot {
+  --note-size: clamp(5px, 0.8vw, 8px);
   position: relative;
   flex: var(--tile-beats) 1 0;
   min-width: 0;
@@ -20,7 +20,18 @@
   background: color-mix(in oklab, var(--tile) 13%, transparent);
   box-shadow: inset 0 0 0 1px color-mix(in oklab, var(--tile) 55%, transparent);
   transition: opacity 0.2s;
+  touch-action: none;
+  cursor: grab;
 }
 
 .slot[aria-pressed="true"] { box-shadow: 0 0 0 2px white, 0 0 18px var(--tile); }
 .slot.is-laid { opacity: 0.22; box-shadow: none; border: 1px dashed var(--tile); }
+
+.carried {
+  position: fixed;
+  z-index: 2;
+  width: calc(var(--tile-beats) * min(4.5vw, 3rem));
+  translate: -50% -50%;
+  box-shadow: 0 0 0 2px white, 0 0.5rem 1.5rem #000a;
+  pointer-events: none;
+}

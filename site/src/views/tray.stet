@@ -1,4 +1,5 @@
 import ../game
+import ../hand
 import ../words
 import ./ridge { Ridge }
 
@@ -13,10 +14,25 @@ pub view Tray() {
         aria-pressed={game.selected == index}
         style.--tile-beats={piece.tile.beats}
         style.--tile-rows={piece.tile.height + 1}
+        on.pointerdown={hand.press(index, event)}
         on.click={game.select(index)}
       >
         <Ridge drawn={piece.tile}/>
       </button>
     }
   </section>
+  if game.is_dragging and game.selected_piece.spot is none { <CarriedTile/> }
+}
+
+// Over the board a dragged tile snaps into place, and anywhere else it follows the pointer.
+view CarriedTile() {
+  <div
+    class="slot carried color-{game.selected}"
+    style.left="{hand.pointer.x}px"
+    style.top="{hand.pointer.y}px"
+    style.--tile-beats={game.selected_piece.tile.beats}
+    style.--tile-rows={game.selected_piece.tile.height + 1}
+  >
+    <Ridge drawn={game.selected_piece.tile}/>
+  </div>
 }

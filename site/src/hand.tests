@@ -1,0 +1,123 @@
+import test_tabs { BrowserTab, css, open_blank_tab, open_tab, wait }
+import ./helpers { amber, crest, drawn_at, lime, teal, violet }
+
+with test_tabs
+
+// A point in the first puzzle's sky, in pixels from its corner.
+fn in_sky(tab: BrowserTab, beat: F64, pitch: F64) -> (F64, F64) {
+  sky = tab.bounding_box(css("#sky"))
+  (beat / 16.0 * sky.width, (8.5 - pitch) / 12.0 * sky.height)
+}
+
+fn point_at_sky(tab: BrowserTab, beat: F64, pitch: F64) {
+  (x, y) = in_sky(tab, beat, pitch)
+  tab.point_at(css("#sky"), x, y)
+}
+
+// Takes a tile by its middle, and holds that over a point in the sky.
+fn carry(tab: BrowserTab, label: Str, beat: F64, pitch: F64) {
+  tab.hover(label)
+  tab.pointer_down()
+  point_at_sky(tab, beat, pitch)
+}
+
+test "a tile that's dragged from the tray is judged before it's dropped, and lands where it showed" {
+  tab = open_tab("/")
+  carry(tab, "Lime tile", 10.7, 6.0)
+  expect drawn_at(tab, lime) == (8, 7) and tab.is_disabled("Undo")
+  expect tab.is_visible("At bar 3, beat 1: Smooth joins")
+  tab.pointer_up()
+  expect drawn_at(tab, lime) == (8, 7)
+  tab.click("Undo")
+  expect tab.count(css(".laid")) == 2 and tab.is_disabled("Undo")
+}
+
+test "a laid tile slides with the point by which it's held" {
+  tab = open_tab("/")
+  point_at_sky(tab, 4.2, 4.0)
+  tab.pointer_down()
+  point_at_sky(tab, 4.2, 2.0)
+  tab.pointer_up()
+  expect drawn_at(tab, amber) == (4, 2)
+}
+
+test "passing over a tile leaves it be, and dropping on it exchanges the two" {
+  tab = open_tab("/")
+  carry(tab, "Violet tile at bar 1, beat 1", 6.0, 3.0)
+  point_at_sky(tab, 14.0, 3.0)
+  tab.pointer_up()
+  expect drawn_at(tab, violet) == (12, 4) and drawn_at(tab, amber) == (4, 4)
+  wait(1s)
+  carry(tab, "Violet tile at bar 4, beat 1", 6.0, 3.0)
+  tab.pointer_up()
+  expect drawn_at(tab, violet) == (4, 4) and drawn_at(tab, amber) == (12, 4)
+}
+
+test "a tile that's dragged below the board goes back to the tray" {
+  tab = open_tab("/")
+  tab.hover("Amber tile at bar 2, beat 1")
+  tab.pointer_down()
+  tab.hover("Lime tile")
+  expect tab.count(css(".carried")) == 1
+  tab.pointer_up()
+  expect tab.count(css(".laid")) == 1 and tab.count(css(".carried")) == 0
+}
+
+test "Escape abandons a drag, and puts back the tile that it had displaced" {
+  tab = open_tab("/")
+  carry(tab, "Teal tile", 2.0, 0.5)
+  expect tab.count(css(".laid.color-2")) == 0
+  tab.press("escape")
+  tab.pointer_up()
+  expect drawn_at(tab, violet) == (0, 4) and tab.count(css(".laid")) == 2
+  expect tab.is_disabled("Undo")
+}
+
+test "a tile can be flipped in midair, but the board can't be cleared under it" {
+  tab = open_tab("/")
+  carry(tab, "Lime tile", 10.0, 1.0)
+  tab.press("b")
+  tab.press("c")
+  tab.pointer_up()
+  expect crest(tab, lime) == crest(tab, violet) and drawn_at(tab, lime) == (8, 2)
+}
+
+test "a click on the sky lays the selected tile there, but doesn't move one that's laid" {
+  tab = open_tab("/")
+  tab.click("Teal tile")
+  for beat in [14.0, 10.0] {
+    point_at_sky(tab, beat, 0.5)
+    tab.pointer_down()
+    tab.pointer_up()
+    expect drawn_at(tab, teal) == (12, 1)
+  }
+}
+
+test "a finger drags a tile at once, and a touch that's canceled changes nothing" {
+  tab = open_blank_tab()
+  tab.add_touch_screen()
+  tab.visit("/")
+  (x, y) = in_sky(tab, 14.0, 0.5)
+  for is_canceled in [true, false] {
+    slot = tab.bounding_box("Teal tile")
+    tab.finger_down("Teal tile", slot.width / 2.0, slot.height / 2.0)
+    tab.finger_move(css("#sky"), x, y)
+    expect drawn_at(tab, teal) == (12, 1)
+    if is_canceled { tab.cancel_touch() } else { tab.finger_up() }
+    expect tab.count(css(".laid")) == if is_canceled { 2 } else { 3 }
+  }
+}
+
+test "a finger can carry a tile off the board and back again" {
+  tab = open_blank_tab()
+  tab.add_touch_screen()
+  tab.visit("/")
+  (x, y) = in_sky(tab, 6.0, 4.0)
+  tab.finger_down(css("#sky"), x, y)
+  tab.finger_move("Lime tile", 5.0, 5.0)
+  expect tab.count(css(".laid")) == 1
+  (later_x, lower_y) = in_sky(tab, 10.0, 2.0)
+  tab.finger_move(css("#sky"), later_x, lower_y)
+  tab.finger_up()
+  expect drawn_at(tab, amber) == (8, 2)
+}

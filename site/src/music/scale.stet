@@ -17,3 +17,34 @@ pub type Mode = major | minor
 
 // `home` is a MIDI note number, in which 60 is middle C and each semitone counts one.
 pub data MusicalKey { home: Int, mode: Mode }
+
+table semitones_above_home(mode: Mode, step: Int) -> Int {
+  _      | 0 => 0
+  _      | 1 => 2
+  :major | 2 => 4
+  :minor | 2 => 3
+  _      | 3 => 5
+  _      | 4 => 7
+  :major | 5 => 9
+  :minor | 5 => 8
+  :major | _ => 11
+  :minor | _ => 10
+}
+
+pub fn MusicalKey.midi_number(self, pitch: Int) -> Int {
+  octaves = pitch.floor_div(steps_per_octave)
+  @home + 12 * octaves + semitones_above_home(@mode, pitch.floor_mod(steps_per_octave))
+}
+
+// The A above middle C is number 69, and is tuned to 440 Hz.
+pub fn MusicalKey.hertz(self, pitch: Int) -> F64 {
+  440.0 * (F64(@midi_number(pitch) - 69) / 12.0).exp2()
+}
+
+test "the scales are the white keys from C and from A" {
+  c_major = MusicalKey { home: 60, mode: :major }
+  a_minor = MusicalKey { home: 69, mode: :minor }
+  expect List.filled_by(9, i => c_major.midi_number(i - 1)) == [59, 60, 62, 64, 65, 67, 69, 71, 72]
+  expect List.filled_by(9, i => a_minor.midi_number(i - 1)) == [67, 69, 71, 72, 74, 76, 77, 79, 81]
+  expect a_minor.hertz(0) == 440.0 and a_minor.hertz(-7) == 220.0
+}

@@ -3,10 +3,13 @@ import widgets/tooltips
 import ./commands
 import ./game
 import ./hand
+import ./sound/speaker { BrowserSpeaker, Speaker }
 import ./views/stage { Stage }
 import ./views/tools { BoardTools, TileTools }
 import ./views/tray { Tray }
 import ./views/verdict { RuleList, Verdict }
+
+with Speaker = BrowserSpeaker {}
 
 var listener = shortcuts.Listener()
 

@@ -2,19 +2,26 @@
 import widgets/shortcuts
 import ./game
 import ./music/scale { highest_pitch, lowest_pitch }
+import ./player
 
-pub table Command | label: Str    | keys: Str {
-  backward        | "Backward"    | "b"
-  upside_down     | "Upside down" | "u"
-  higher          | "Higher"      | "up"
-  lower           | "Lower"       | "down"
-  earlier         | "Earlier"     | "left"
-  later           | "Later"       | "right"
-  lay_down        | "Lay down"    | "l"
-  take_back       | "Take back"   | "backspace"
-  clear           | "Clear"       | "c"
-  undo            | "Undo"        | "mod+z"
-  redo            | "Redo"        | "mod+shift+z"
+pub table Command | label: Str     | keys: Str {
+  backward        | "Backward"     | "b"
+  upside_down     | "Upside down"  | "u"
+  higher          | "Higher"       | "up"
+  lower           | "Lower"        | "down"
+  earlier         | "Earlier"      | "left"
+  later           | "Later"        | "right"
+  lay_down        | "Lay down"     | "l"
+  take_back       | "Take back"    | "backspace"
+  play            | "Play or stop" | "p"
+  mute            | "Mute"         | "m"
+  clear           | "Clear"        | "c"
+  undo            | "Undo"         | "mod+z"
+  redo            | "Redo"         | "mod+shift+z"
+}
+
+fn Command.moves_a_tile(self) -> Bool {
+  self is :backward | :upside_down | :higher | :lower | :earlier | :later | :lay_down
 }
 
 pub const key_bindings: List<shortcuts.Command<Command>> = Command.all.map(command => {
@@ -24,7 +31,7 @@ pub const key_bindings: List<shortcuts.Command<Command>> = Command.all.map(comma
 pub fn is_available(command: Command) -> Bool {
   piece = game.selected_piece
   match command {
-    :backward | :upside_down => true
+    :backward | :upside_down | :play | :mute => true
     :higher => piece.spot is some(spot) and spot.floor + piece.tile.height < highest_pitch
     :lower => piece.spot is some(spot) and spot.floor > lowest_pitch
     :earlier => piece.spot is some(spot) and spot.beat > 0
@@ -54,5 +61,9 @@ pub fn run(command: Command) {
     :clear => game.clear()
     :undo => game.step_back()
     :redo => game.step_forward()
+    :play => player.play_or_stop()
+    :mute => player.mute_or_unmute()
   }
+
+  if command.moves_a_tile() { player.answer_change() }
 }

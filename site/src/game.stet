@@ -24,6 +24,7 @@ pub live is_dragging = @drag is not none
 pub live puzzle = catalog.puzzles[@puzzle_index]
 pub live rulebook = @puzzle.rulebook()
 pub live complaints = rules.complaints(@rulebook, @board)
+pub live is_accepted = rules.is_accepted(@rulebook, @board)
 pub live selected_piece: Piece = @board.pieces[@selected]
 
 fn with_drag(take shown: Board, index: Int, drag: Drag?) -> Board {

@@ -3,6 +3,7 @@ import page
 import extra/sortable/dragging { Point }
 import ./game
 import ./music/scale { highest_pitch }
+import ./player
 import ./puzzle/board { Spot }
 import ./puzzle/moves
 import ./views/geometry { rows }
@@ -14,7 +15,7 @@ var grip = middle
 live drag = dragging.drag<Int>(
   on.lift: lift(value),
   on.follow: follow(),
-  on.drop: game.drop(),
+  on.drop: drop(),
   on.cancel: game.cancel_drag(),
 )
 
@@ -26,6 +27,11 @@ pub fn press(index: Int, event: PointerEvent) {
   }
 }
 
+pub fn tap_tile(index: Int) {
+  game.select(index)
+  player.audition()
+}
+
 pub fn abandon_drag() {
   @drag.stop()
   game.cancel_drag()
@@ -35,6 +41,7 @@ pub fn abandon_drag() {
 pub fn tap_sky(event: PointerEvent) {
   if game.selected_piece.spot is not none { return }
   game.lay_at(spot_under(Point { x: event.client_x, y: event.client_y }, middle) else return)
+  player.answer_change()
 }
 
 fn lift(index: Int) {
@@ -42,7 +49,17 @@ fn lift(index: Int) {
   follow()
 }
 
-fn follow() { game.carry_to(spot_under(@drag.pointer, @grip)) }
+// The tile is heard in each new place that it's carried to.
+fn follow() {
+  before = copy game.selected_piece.spot
+  game.carry_to(spot_under(@drag.pointer, @grip))
+  if game.selected_piece.spot is some(spot) and spot != before { player.audition() }
+}
+
+fn drop() {
+  game.drop()
+  if game.is_accepted { player.answer_change() }
+}
 
 // Where the selected tile would land. Anywhere below the board counts as the tray.
 fn spot_under(point: Point, held_by: Point) -> Spot? {

@@ -33,3 +33,9 @@ pub const amber = 0
 pub const teal = 1
 pub const violet = 2
 pub const lime = 3
+
+// Makes the tune that the first puzzle was cut from.
+pub fn finish_first_puzzle(tab: BrowserTab) {
+  click_all(tab, ["Backward", "Lime tile", "Backward", "Lay down", "Lower"])
+  click_all(tab, ["Teal tile", "Upside down", "Lay down", "Lower"])
+}

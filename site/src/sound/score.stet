@@ -20,6 +20,10 @@ pub table Instrument | octave: Int {
 // join in on every other time round.
 pub type Backing = unaccompanied | bass_line | band | band_with_bells
 
+pub fn band_for(round: Int) -> Backing {
+  if round % 2 == 0 { :band } else { :band_with_bells }
+}
+
 // `length` is in ticks. A sound is louder if it's accented.
 pub data Sound { instrument: Instrument, pitch: Int, length: Int, is_accented: Bool = false }
 

@@ -96,3 +96,28 @@
 }
 
 .house.lit { color: #fff6d6; filter: drop-shadow(0 0 5px #ffd966); }
+
+.playhead {
+  position: absolute;
+  inset-block: 0;
+  width: calc(100% / var(--ticks));
+  border-right: 1.5px solid #fff8;
+  background: linear-gradient(90deg, transparent, #ffffff1c);
+  translate: -50%;
+  pointer-events: none;
+  animation: sweep linear forwards;
+}
+
+@keyframes sweep { from { translate: -100%; } to { translate: 0; } }
+
+.firefly {
+  position: absolute;
+  width: calc(var(--note-size) * 1.5);
+  aspect-ratio: 1;
+  translate: -50% -50%;
+  border-radius: 50%;
+  background: white;
+  box-shadow: 0 0 8px 4px #fff6d6, 0 0 28px 12px #ffd966a0;
+  pointer-events: none;
+  transition: left 0.1s, top 0.1s;
+}

@@ -4,7 +4,9 @@ import ../game
 import ../hand
 import ../music/scale { highest_pitch, lowest_pitch }
 import ../music/tile { Tile, ticks_per_beat }
+import ../player
 import ../puzzle/board { Spot }
+import ../sound/score
 import ../words
 import ./geometry { percent, rows, x_of, y_of }
 import ./lake { Lake }
@@ -28,6 +30,7 @@ pub view Stage() {
       }
       <Rings/>
       <Marks/>
+      if player.playhead is some(tick) { <Playhead tick={tick}/> }
     </div>
     <Lake/>
   </section>
@@ -57,7 +60,7 @@ view LaidTile(index: Int, laid: Tile, spot: Spot) {
       aria-pressed={game.selected == index}
       style.--tile-rows={laid.height + 1}
       on.pointerdown={hand.press(index, event)}
-      on.click={game.select(index)}
+      on.click={hand.tap_tile(index)}
     >
       <Ridge drawn={laid}/>
     </button>
@@ -87,5 +90,22 @@ view Rings() {
         <Icon name={icons.house}/>
       </span>
     }
+  }
+}
+
+// A line sweeps the sky, and a firefly hops along the notes as they're played.
+view Playhead(tick: Int) {
+  <div
+    class="playhead"
+    key={tick}
+    style.left="{percent(F64(tick), @ticks)}%"
+    style.animation-duration="{score.tick_length(game.puzzle).ms()}ms"
+  ></div>
+  if game.board.pitch_at(tick) is some(pitch) {
+    <span
+      class="firefly"
+      style.left="{percent(x_of(tick), @ticks)}%"
+      style.top="{percent(y_of(pitch), rows)}%"
+    ></span>
   }
 }

@@ -2,6 +2,8 @@
 .tools button { min-height: 2.5rem; }
 .tools button.icon { min-width: 2.5rem; }
 
+.play { min-width: 6rem; min-height: 2.5rem; margin-left: auto; }
+
 .chosen { min-width: 5.2rem; font-weight: 600; color: var(--tile); }
 
 .flip {

@@ -1,6 +1,7 @@
 import icons { Icon }
 import ../commands { Command }
 import ../game
+import ../player
 import ../words
 
 // What can be done to the selected tile.
@@ -32,6 +33,13 @@ pub view BoardTools() {
     <IconTool command={:undo} class="ghost"><Icon name={icons.undo_2}/></IconTool>
     <IconTool command={:redo} class="ghost"><Icon name={icons.redo_2}/></IconTool>
     <IconTool command={:clear} class="ghost"><Icon name={icons.eraser}/></IconTool>
+    <IconTool command={:mute} class="ghost" aria-pressed={player.is_muted}>
+      <Icon name={if player.is_muted { icons.volume_x } else { icons.volume_2 }}/>
+    </IconTool>
+    <button class="primary play" on.click={commands.run(:play)}>
+      <Icon name={if player.is_looping { icons.square } else { icons.play }}/>
+      if player.is_looping { "Stop" } else { "Play" }
+    </button>
   </div>
 }
 

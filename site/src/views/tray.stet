@@ -15,7 +15,7 @@ pub view Tray() {
         style.--tile-beats={piece.tile.beats}
         style.--tile-rows={piece.tile.height + 1}
         on.pointerdown={hand.press(index, event)}
-        on.click={game.select(index)}
+        on.click={hand.tap_tile(index)}
       >
         <Ridge drawn={piece.tile}/>
       </button>

@@ -1,5 +1,6 @@
 // The rules in words, and what's still wrong with the tune.
 import ../game
+import ../player
 import ../puzzle/rules { Complaint, Rule }
 import ../words
 
@@ -19,7 +20,12 @@ pub view Verdict() {
 }
 
 view ComplaintButton(complaint: Complaint) {
-  <button class="plain complaint" on.click={game.select_at(complaint.beat)}>
+  fn point_out() {
+    game.select_at(complaint.beat)
+    player.play_around(complaint.beat)
+  }
+
+  <button class="plain complaint" on.click={point_out()}>
     <span class="number-badge broken" aria-hidden="true">"{complaint.rule.number}"</span>
     <span>
       <strong>{words.complaint_heading(game.rulebook, complaint)}</strong>

@@ -1,0 +1,106 @@
+import test_tabs { css, open_tab, wait }
+import ./helpers { click_all, finish_first_puzzle, percent_of }
+import ./sound/score { Instrument, Tone }
+
+type QuietSpeaker {}
+
+QuietSpeaker is Speaker {
+  fn start_over(self) {}
+  fn play(self, _tone: Tone) {}
+}
+
+with test_tabs, Speaker = QuietSpeaker {}
+
+// The first puzzle has 126 beats to the minute, and 16 beats.
+const beat = 476ms
+const whole_tune = 7600ms
+
+fn tones(instrument: Instrument, after: Int = 0) -> List<Tone> {
+  Speaker.play.calls[after..]
+    .map(call => call.args.tone)
+    .filter(tone => tone.instrument == instrument)
+}
+
+// What an instrument has played, as MIDI numbers. The first puzzle's home is 67, which is a G.
+fn notes(instrument: Instrument, after: Int = 0) -> List<Int> {
+  tones(instrument, after: after)
+    .map(tone => (69.0 + 12.0 * (tone.hertz / 440.0).log2()).round().to_int_clamped(0, 127))
+}
+
+test "an unfinished tune is played in time over the ticking bass, with its gaps left silent" {
+  tab = open_tab("/")
+  expect Speaker.play.calls.is_empty()
+  tab.click("Play")
+  wait(whole_tune)
+  expect notes(:lead) == [71, 71, 72, 74, 69, 71, 72, 74]
+  expect notes(:bass) == [43, 43, 48, 48, 38, 38, 43, 43, 40, 40, 45, 45, 38, 38, 43, 43]
+  expect notes(:harp) == []
+  for i, tone in tones(:clock) { expect (tone.start - F64(i) * 60.0 / 126.0).abs() < 0.001 }
+}
+
+test "the tune goes round until it's stopped, and a flip is heard without starting over" {
+  tab = open_tab("/")
+  tab.click("Play")
+  wait(beat / 4)
+  tab.click("Backward")
+  wait(whole_tune)
+  expect notes(:lead) == [71, 71, 72, 74, 74, 72, 71, 69, 71]
+  tab.click("Stop")
+  wait(whole_tune)
+  expect notes(:lead).size == 9 and tab.count(css(".playhead")) == 0
+}
+
+test "the firefly and the count follow what's being heard" {
+  tab = open_tab("/")
+  tab.press("p")
+  wait(beat * 6 + beat / 4)
+  expect tab.texts(css(".beat.now")) == ["3"]
+  expect (percent_of(tab, ".firefly", "left") - 39.06).abs() < 0.01
+  expect (percent_of(tab, ".firefly", "top") - 45.83).abs() < 0.01
+  wait(beat * 2)
+  expect tab.texts(css(".beat.now")) == ["1"] and tab.count(css(".firefly")) == 0
+}
+
+test "a tile in the tray is heard by itself, and again when it's flipped" {
+  tab = open_tab("/")
+  tab.click("Lime tile")
+  wait(whole_tune)
+  tab.click("Upside down")
+  wait(whole_tune)
+  expect notes(:lead) == [71, 69, 67, 67, 67, 69, 71, 71] and notes(:bass) == []
+}
+
+test "a complaint plays the beats around it" {
+  tab = open_tab("/")
+  tab.click(css(".complaints li:first-child button"))
+  wait(whole_tune)
+  expect notes(:lead) == [74, 69, 71] and notes(:bass) == [48, 38, 38]
+}
+
+test "finishing a tune sets it going with the band, which leaves if the tune is broken" {
+  tab = open_tab("/")
+  finish_first_puzzle(tab)
+  begun = Speaker.play.calls.size
+  expect tab.is_visible("Stop")
+  wait(whole_tune)
+
+  // This is Ode to Joy, from its second note.
+  expect notes(:lead, after: begun) == [71, 72, 74, 74, 72, 71, 69, 67, 67, 69, 71, 69, 67, 67]
+  expect notes(:harp).size == 32 and notes(:bell) == []
+  wait(beat)
+  expect notes(:bell) == [83]
+  tab.click("Take back")
+  broken = Speaker.play.calls.size
+  wait(whole_tune)
+  expect notes(:harp, after: broken) == [] and notes(:bass, after: broken).size == 16
+}
+
+test "a muted page makes no sound, but still shows the beat" {
+  tab = open_tab("/")
+  click_all(tab, ["Mute", "Backward", "Play"])
+  wait(beat + beat / 4)
+  expect Speaker.play.calls.is_empty() and tab.texts(css(".beat.now")) == ["2"]
+  tab.click("Mute")
+  wait(beat)
+  expect notes(:lead) == [72]
+}

@@ -1,9 +1,12 @@
+import icons { Icon }
 import widgets/shortcuts
 import widgets/tooltips
 import ./commands
 import ./game
 import ./hand
+import ./puzzle/catalog
 import ./sound/speaker { BrowserSpeaker, Speaker }
+import ./views/picker { Picker }
 import ./views/stage { Stage }
 import ./views/tools { BoardTools, TileTools }
 import ./views/tray { Tray }
@@ -20,9 +23,9 @@ fn press_key(event: KeyEvent) {
 
 view Page() {
   <div class="page dark" on.keydown={press_key(event)}>
-    <header class="masthead"><h1>"Turn the Tune Over"</h1></header>
+    <Masthead/>
     <main class="workbench">
-      <div class="play-area">
+      <div class="play-area" key={game.puzzle_index}>
         <div class="puzzle-bar">
           <hgroup class="puzzle-title">
             <h2>{game.puzzle.name}</h2>
@@ -41,4 +44,17 @@ view Page() {
     </main>
     <tooltips.Tooltips/>
   </div>
+}
+
+view Masthead() {
+  var is_picking = false
+
+  <header class="masthead">
+    <h1>"Turn the Tune Over"</h1>
+    <button on.click={@is_picking = true}>
+      <Icon name={icons.layout_grid}/>
+      "Puzzle {game.puzzle_index + 1} of {catalog.puzzles.size}"
+    </button>
+  </header>
+  if @is_picking { <Picker on.close={@is_picking = false}/> }
 }

@@ -67,3 +67,8 @@ pub fn run(command: Command) {
 
   if command.moves_a_tile() { player.answer_change() }
 }
+
+pub fn open_puzzle(index: Int) {
+  player.stop()
+  game.open(index)
+}

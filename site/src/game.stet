@@ -1,13 +1,20 @@
 // The puzzle that's being played, and every change that the player can make to it.
+import storage
 import extra/undo
 import ./music/tile { Flip }
 import ./puzzle/board { Board, Piece, Spot }
 import ./puzzle/catalog
 import ./puzzle/moves { Direction }
+import ./puzzle/notebook { Notebook }
 import ./puzzle/rules
 
-pub var puzzle_index = 0
-var settled = catalog.puzzles[0].opening_board()
+live saved = storage.slot("turn-the-tune-over", Notebook {})
+pub live notes: Notebook = @saved.value
+
+// Each tab has a board of its own, so another tab's play never moves a tile under the player's
+// hand.
+pub var puzzle_index = catalog.find(@notes.last_played) else 0
+var settled = @notes.working_board(catalog.puzzles[@puzzle_index])
 pub var history = undo.History<Board>.new()
 
 // The tile that the tools act on.
@@ -50,6 +57,22 @@ fn change(make: fn(edit Board)) {
   if next == @settled { return }
   @history.record(@settled)
   @settled = next
+  save()
+}
+
+fn save() {
+  (played, arranged) = (copy @puzzle, copy @settled)
+  @saved.change(it => it.write_down(played, arranged))
+}
+
+pub fn open(index: Int) {
+  if index == @puzzle_index { return }
+  @drag = none
+  @selected = 0
+  @puzzle_index = index
+  @settled = @notes.working_board(@puzzle)
+  @history.clear()
+  save()
 }
 
 pub fn flip(how: Flip) { change(next => next.flip(@selected, how)) }
@@ -68,9 +91,13 @@ pub fn clear() {
   change(next => for index in 0..next.pieces.size { next.take_back(index) })
 }
 
-pub fn step_back() { @history.undo(edit @settled) }
+pub fn step_back() {
+  if @history.undo(edit @settled) { save() }
+}
 
-pub fn step_forward() { @history.redo(edit @settled) }
+pub fn step_forward() {
+  if @history.redo(edit @settled) { save() }
+}
 
 pub fn pick_up(index: Int) {
   @selected = index

@@ -39,3 +39,8 @@ pub fn finish_first_puzzle(tab: BrowserTab) {
   click_all(tab, ["Backward", "Lime tile", "Backward", "Lay down", "Lower"])
   click_all(tab, ["Teal tile", "Upside down", "Lay down", "Lower"])
 }
+
+pub fn open_puzzle(tab: BrowserTab, name: Str) {
+  tab.click(css(".masthead button:first-of-type"))
+  tab.click(css(".puzzle-card strong", text: name))
+}

@@ -1,5 +1,6 @@
 // How the page names things, for someone who doesn't read music.
 import ./puzzle/board { Board }
+import ./puzzle/puzzle { Chapter }
 import ./puzzle/rules { Complaint, Meter, Rule, Rulebook }
 
 // A tile's name and color go by its place in the tray.
@@ -26,6 +27,11 @@ pub fn statement(rulebook: Rulebook, rule: Rule) -> Text {
     :strong_beats => "On {strong_beats(rulebook.meter)} of each bar, the tune passes through a ring. Those are the notes that suit the bass."
     :end_at_home => "The last note is level with a house."
   }
+}
+
+pub fn chapter_rules(chapter: Chapter) -> Text {
+  ending = if chapter.ends_at_home { "and end at home" } else { "and end anywhere" }
+  "Join within {steps(chapter.widest_join)}, {ending}"
 }
 
 fn steps(count: Int) -> Text { count.with_noun("step", "steps") }

@@ -23,3 +23,7 @@
 
 .crest { stroke: var(--tile); stroke-width: 2.5px; }
 .note { stroke: color-mix(in oklab, var(--tile) 30%, white); stroke-width: var(--note-size); }
+
+.skyline { display: block; width: 100%; height: var(--skyline-height, 3.2rem); }
+.skyline path { fill: var(--tile); opacity: 0.9; }
+.skyline .waiting { opacity: 0.35; }

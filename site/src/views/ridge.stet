@@ -1,4 +1,6 @@
+import ../music/scale { highest_pitch, lowest_pitch }
 import ../music/tile { Tile, ticks_per_beat }
+import ../puzzle/board { Board, Spot }
 import ./geometry
 
 // A tile's melody as a ridge, stretched to fill its parent.
@@ -23,4 +25,26 @@ pub view Ridge(drawn: Tile) {
       }
     </svg>
   </span>
+}
+
+// A whole board in miniature. Tiles that are in the tray stand faintly along the bottom.
+pub view Skyline(drawn: Board) {
+  <svg
+    class="skyline"
+    viewBox="0 0 {drawn.beats * ticks_per_beat} {geometry.rows}"
+    preserveAspectRatio="none"
+    aria-hidden="true"
+  >
+    for index, piece in drawn.pieces key index {
+      in_a_row = drawn.pieces[..index].sum(earlier => Int(earlier.tile.beats))
+      spot = piece.spot else Spot { beat: in_a_row, floor: lowest_pitch }
+      top = highest_pitch - spot.floor - piece.tile.height
+      <path
+        class="color-{index}"
+        class.waiting={piece.spot is none}
+        transform="translate({spot.beat * ticks_per_beat} {top})"
+        d="{geometry.crest(piece.tile)}V{geometry.rows}H0Z"
+      />
+    }
+  </svg>
 }

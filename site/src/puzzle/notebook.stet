@@ -1,0 +1,44 @@
+// What the player has done so far, in the form that's saved.
+import json { Json }
+import ./board { Board }
+import ./layout
+import ./puzzle { Puzzle }
+import ./rules
+
+// `working` is the layout that was left on the board, and `tunes` has each one that was accepted.
+pub data Entry { working: Text = "", tunes: List<Text> = [] }
+pub Entry is Json
+
+// Both fields name puzzles by their ids.
+pub data Notebook { last_played: Text = "", entries: Map<Text, Entry> = Map() }
+pub Notebook is Json
+
+pub fn Notebook.working_board(self, played: Puzzle) -> Board {
+  entry = @entries.get(played.id) else return played.opening_board()
+  layout.read_board(played, entry.working) else played.opening_board()
+}
+
+// The finished tunes, oldest first. What's saved can be edited by hand, so each is judged again.
+pub fn Notebook.tunes(self, played: Puzzle) -> List<Board> {
+  entry = @entries.get(played.id) else return []
+  boards = entry.tunes.filter_map(text => layout.read_board(played, text))
+  boards.filter(tune => rules.is_accepted(played.rulebook(), tune))
+}
+
+// Keeps a board to come back to, and adds it to the tunes if it's accepted and sounds new.
+pub fn Notebook.write_down(edit self, played: Puzzle, arranged: Board) {
+  is_new_tune = rules.is_accepted(played.rulebook(), arranged)
+    and not @tunes(played).any(tune => tune.melody() == arranged.melody())
+  @last_played = played.id
+  edit entry = @entries.get_or_insert(played.id, Entry {})
+  entry.working = layout.of(arranged)
+  if is_new_tune { entry.tunes.push(layout.of(arranged)) }
+}
+
+pub type Standing = unsolved | solved | original_found
+
+pub fn Notebook.standing(self, played: Puzzle) -> Standing {
+  tunes = @tunes(played)
+  if tunes.is_empty() { return :unsolved }
+  if tunes.any(tune => played.is_original(tune)) { :original_found } else { :solved }
+}

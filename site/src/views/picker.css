@@ -1,0 +1,28 @@
+.picker { width: min(52rem, 100vw - 1.5rem); max-width: none; }
+
+header { display: flex; align-items: center; justify-content: space-between; }
+h2 { margin: 0; }
+h3 { margin: 0 0 0.5rem; font-size: 1rem; }
+h3 small { margin-left: 0.6rem; font-weight: 400; color: #b9bde0; }
+
+.cards { display: grid; grid-template-columns: repeat(4, minmax(0, 1fr)); gap: 0.6rem; }
+
+.puzzle-card {
+  display: grid;
+  gap: 0.15rem;
+  padding: 0.6rem;
+  border-radius: 0.6rem;
+  background: #10143a;
+  text-align: start;
+}
+
+.puzzle-card:hover { background: #2b3270; }
+.puzzle-card[aria-current="true"] { box-shadow: 0 0 0 2px var(--primary); }
+.puzzle-card small { display: flex; align-items: center; gap: 0.3rem; color: #b9bde0; }
+.standing-solved small { color: var(--good); }
+.standing-original_found small { color: #ffd966; }
+
+@media (width < 40rem) {
+  .cards { grid-template-columns: repeat(2, minmax(0, 1fr)); }
+  h3 small { display: block; margin: 0; }
+}

@@ -6,6 +6,9 @@
   --radius: 0.6rem;
   --font-heading: "Iowan Old Style", "Palatino Linotype", Palatino, Georgia, serif;
   --background: #0b0d24;
+  --secondary: #262c5c;
+  --accent: #343b78;
+  --muted-foreground: #a9aed6;
   --card: #171b3d;
   --popover: #1d2249;
   --panel: #171b3d;
@@ -39,9 +42,10 @@
 
 .side-panels { display: flex; flex-direction: column; gap: 0.75rem; }
 .panel { display: grid; gap: 0.7rem; padding: 1rem; border-radius: 1rem; background: var(--panel); }
+.panel h3 { margin: 0; font-size: 0.9rem; font-weight: 500; color: var(--muted-foreground); }
 
 @media (width < 60rem) {
-  .side-panels { flex-direction: column-reverse; }
+  .side-panels > :first-child { order: 1; }
   .workbench { grid-template-columns: minmax(0, 1fr); }
 }
 

@@ -6,6 +6,7 @@ import ./game
 import ./hand
 import ./puzzle/catalog
 import ./sound/speaker { BrowserSpeaker, Speaker }
+import ./views/finale { Collection }
 import ./views/picker { Picker }
 import ./views/stage { Stage }
 import ./views/tools { BoardTools, TileTools }
@@ -40,6 +41,7 @@ view Page() {
       <aside class="side-panels">
         <RuleList/>
         <Verdict/>
+        <Collection/>
       </aside>
     </main>
     <tooltips.Tooltips/>

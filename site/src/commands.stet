@@ -3,6 +3,7 @@ import widgets/shortcuts
 import ./game
 import ./music/scale { highest_pitch, lowest_pitch }
 import ./player
+import ./puzzle/board { Board }
 
 pub table Command | label: Str     | keys: Str {
   backward        | "Backward"     | "b"
@@ -71,4 +72,10 @@ pub fn run(command: Command) {
 pub fn open_puzzle(index: Int) {
   player.stop()
   game.open(index)
+}
+
+pub fn bring_back(tune: Board) {
+  player.stop()
+  game.replace_board(tune)
+  player.answer_change()
 }

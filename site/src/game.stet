@@ -91,6 +91,8 @@ pub fn clear() {
   change(next => for index in 0..next.pieces.size { next.take_back(index) })
 }
 
+pub fn replace_board(arranged: Board) { change(next => next = arranged) }
+
 pub fn step_back() {
   if @history.undo(edit @settled) { save() }
 }

@@ -104,3 +104,16 @@ test "a muted page makes no sound, but still shows the beat" {
   wait(beat)
   expect notes(:lead) == [72]
 }
+
+test "the original can be heard whatever is on the board, and the firefly doesn't mislead" {
+  tab = open_tab("/")
+  finish_first_puzzle(tab)
+  click_all(tab, ["Stop", "Backward"])
+  wait(whole_tune)
+  begun = Speaker.play.calls.size
+  tab.click("Hear the original")
+  expect tab.count(css(".playhead")) == 1 and tab.count(css(".firefly")) == 0
+  wait(whole_tune * 2)
+  expect notes(:lead, after: begun) == [71, 71, 72, 74, 74, 72, 71, 69, 67, 67, 69, 71, 69, 67, 67]
+  expect tab.is_visible("Hear the original")
+}

@@ -42,3 +42,9 @@ pub fn Notebook.standing(self, played: Puzzle) -> Standing {
   if tunes.is_empty() { return :unsolved }
   if tunes.any(tune => played.is_original(tune)) { :original_found } else { :solved }
 }
+
+// The place of the next puzzle that has no tune yet, going round to the start if need be.
+pub fn Notebook.next_unsolved(self, puzzles: [Puzzle], after: Int) -> Int? {
+  others = List.filled_by(puzzles.size - 1, i => (after + 1 + i) % puzzles.size)
+  others.first_where(index => @standing(puzzles[index]) == :unsolved)
+}

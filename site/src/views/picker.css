@@ -9,6 +9,7 @@ h3 small { margin-left: 0.6rem; font-weight: 400; color: #b9bde0; }
 
 .puzzle-card {
   display: grid;
+  grid-template-columns: minmax(0, 1fr);
   gap: 0.15rem;
   padding: 0.6rem;
   border-radius: 0.6rem;

@@ -12,7 +12,7 @@
   pointer-events: none;
 }
 
-.slope { fill: var(--tile); opacity: 0.62; }
+.slope { fill: var(--rock, var(--tile)); opacity: var(--rock-opacity, 0.62); }
 
 .crest, .note {
   fill: none;
@@ -26,4 +26,4 @@
 
 .skyline { display: block; width: 100%; height: var(--skyline-height, 3.2rem); }
 .skyline path { fill: var(--tile); opacity: 0.9; }
-.skyline .waiting { opacity: 0.35; }
+.skyline .waiting { opacity: 0.45; }

@@ -1,4 +1,4 @@
-import ../music/scale { highest_pitch, lowest_pitch }
+import ../music/scale { highest_pitch }
 import ../music/tile { Tile, ticks_per_beat }
 import ../puzzle/board { Board, Spot }
 import ./geometry
@@ -37,7 +37,7 @@ pub view Skyline(drawn: Board) {
   >
     for index, piece in drawn.pieces key index {
       in_a_row = drawn.pieces[..index].sum(earlier => Int(earlier.tile.beats))
-      spot = piece.spot else Spot { beat: in_a_row, floor: lowest_pitch }
+      spot = piece.spot else Spot { beat: in_a_row, floor: -1 }
       top = highest_pitch - spot.floor - piece.tile.height
       <path
         class="color-{index}"

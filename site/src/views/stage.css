@@ -11,6 +11,15 @@
   user-select: none;
 }
 
+.far-hills {
+  position: absolute;
+  inset: 52% 0 0;
+  background: linear-gradient(#1d2054, #171a48);
+  clip-path: polygon(0 22%, 7% 8%, 15% 26%, 24% 14%, 33% 34%, 45% 10%, 53% 24%, 61% 17%, 72% 38%, 83% 12%, 91% 25%, 100% 6%, 100% 100%, 0 100%);
+  opacity: 0.45;
+  transition: opacity 1.2s;
+}
+
 .bars {
   position: relative;
   display: flex;
@@ -121,3 +130,36 @@
   pointer-events: none;
   transition: left 0.1s, top 0.1s;
 }
+
+/* When the tune is accepted the sun comes up, and the tiles merge into one range of mountains. */
+.sunrise {
+  position: absolute;
+  inset: 0;
+  background: linear-gradient(#33479b, #a35a9c 35%, #ff8f70 62%, #ffd08a 85%);
+  opacity: 0;
+  transition: opacity 1.2s;
+}
+
+.sunrise::after {
+  content: "";
+  position: absolute;
+  top: 12%;
+  left: 68%;
+  width: calc(var(--row) * 3.6);
+  aspect-ratio: 1;
+  border-radius: 50%;
+  background: #fff4cf;
+  box-shadow: 0 0 60px 30px #ffe29aa0;
+  translate: 0 160%;
+  transition: translate 2.4s ease-out;
+}
+
+.dawn .sunrise { opacity: 1; }
+.dawn .sunrise::after { translate: 0 0; }
+.dawn .far-hills { opacity: 0.8; }
+.dawn .bars { color: white; }
+.dawn .laid { --rock: color-mix(in oklab, var(--tile) 62%, #3a1460); --rock-opacity: 1; }
+.dawn .laid::after { background: linear-gradient(var(--rock), #1a1c4c); opacity: 1; margin-top: -1px; }
+.dawn .tile { background: none; box-shadow: none; }
+.dawn .tile[aria-pressed="true"] { box-shadow: 0 0 0 1px #ffffff70; }
+.dawn .ring:not(.lit), .dawn .guides { opacity: 0; }

@@ -17,7 +17,15 @@ live beats = game.board.beats
 live ticks = @beats * ticks_per_beat
 
 pub view Stage() {
-  <section id="stage" class="stage" aria-label="The board" style.--ticks={@ticks}>
+  <section
+    id="stage"
+    class="stage"
+    class.dawn={game.is_accepted}
+    aria-label="The board"
+    style.--ticks={@ticks}
+  >
+    <div class="sunrise"></div>
+    <div class="far-hills"></div>
     <ol class="bars" aria-hidden="true">
       for bar in 1..=@beats / game.rulebook.meter.beats_per_bar { <li>"Bar {bar}"</li> }
     </ol>
@@ -101,7 +109,7 @@ view Playhead(tick: Int) {
     style.left="{percent(F64(tick), @ticks)}%"
     style.animation-duration="{score.tick_length(game.puzzle).ms()}ms"
   ></div>
-  if game.board.pitch_at(tick) is some(pitch) {
+  if not player.is_playing_original and game.board.pitch_at(tick) is some(pitch) {
     <span
       class="firefly"
       style.left="{percent(x_of(tick), @ticks)}%"

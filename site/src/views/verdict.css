@@ -1,8 +1,10 @@
-h3 { margin: 0; font-size: 0.9rem; font-weight: 500; color: var(--muted-foreground); }
 strong, small { display: block; }
 small { font-size: 0.85rem; line-height: 1.35; color: #b9bde0; }
 
 .summary { margin: 0; font-size: 1.05rem; font-weight: 600; }
+
+.accepted { background: linear-gradient(150deg, #5a3472, var(--panel) 75%); }
+.accepted .summary { font: 700 1.5rem var(--font-heading); }
 
 .complaints, .rules { display: grid; gap: 0.7rem; margin: 0; padding: 0; list-style: none; }
 .complaints { gap: 0.4rem; max-height: 19rem; overflow-y: auto; }

@@ -3,12 +3,14 @@ import ../game
 import ../player
 import ../puzzle/rules { Complaint, Rule }
 import ../words
+import ./finale { Congratulations }
 
 pub view Verdict() {
-  <section class="panel" aria-label="How it's going">
+  <section class="panel" class.accepted={game.is_accepted} aria-label="How it's going">
     <p class="summary" role="status">
       {words.summary(rules.empty_beats(game.board), game.complaints.size)}
     </p>
+    if game.is_accepted { <Congratulations/> }
     if not game.complaints.is_empty() {
       <ul class="complaints">
         for complaint in game.complaints key complaint {

@@ -1,0 +1,49 @@
+import test_tabs { css, open_tab }
+import ../helpers { click_all, drawn_at, finish_first_puzzle, teal }
+
+with test_tabs
+
+test "the original tune brings the dawn, is named, and leads to the next puzzle" {
+  tab = open_tab("/")
+  expect tab.count(css(".dawn")) == 0 and not tab.is_visible("Hear the original")
+  finish_first_puzzle(tab)
+  expect tab.count(css(".dawn")) == 1 and tab.is_visible("That’s a tune!")
+  expect tab.has_text(css(".accepted"), "You’ve rebuilt the original: Beethoven’s Ode to Joy.")
+  expect tab.is_visible("Tune 1, the original") and tab.is_visible("Hear the original")
+  tab.click("Next puzzle")
+  expect tab.is_visible("Puzzle 2 of 12") and tab.is_visible("Play")
+  expect tab.count(css(".dawn")) == 0 and tab.count(css(".tune")) == 0
+}
+
+test "a tune of the player's own is accepted just the same" {
+  tab = open_tab("/")
+
+  // This ends d e e, and so both of the last bar's strong beats are in rings.
+  click_all(tab, ["Backward", "Lime tile", "Backward", "Lay down", "Lower"])
+  click_all(tab, ["Teal tile", "Lay down", "Lower"])
+  expect tab.is_visible("That’s a tune!")
+  expect tab.has_text(css(".accepted"), "it’s your own. The tiles were cut from a different one")
+  expect tab.is_visible("For a star, rebuild the original by ear.")
+  tab.click("Puzzle 1 of 12")
+  expect tab.is_visible("First Light, tune made")
+}
+
+test "a full board with a complaint isn't accepted" {
+  tab = open_tab("/")
+  click_all(tab, [
+    "Backward", "Lime tile", "Backward", "Lay down", "Lower", "Teal tile", "Lay down",
+  ])
+  expect tab.texts(css(".summary")) == ["2 things to mend"]
+  expect tab.count(css(".dawn")) == 0 and tab.count(css(".tune")) == 0
+}
+
+test "each tune is collected once, and can be brought back" {
+  tab = open_tab("/")
+  finish_first_puzzle(tab)
+  click_all(tab, ["Higher", "Lower", "Undo", "Redo"])
+  expect tab.is_visible("You’ve made 1 tune from these tiles")
+  click_all(tab, ["Upside down", "Higher"])
+  expect tab.is_visible("You’ve made 2 tunes from these tiles") and drawn_at(tab, teal) == (12, 2)
+  click_all(tab, ["Clear", "Tune 1, the original"])
+  expect drawn_at(tab, teal) == (12, 1) and tab.count(css(".dawn")) == 1
+}

@@ -1,5 +1,6 @@
 import icons { Icon }
 import widgets/shortcuts
+import widgets/toasts
 import widgets/tooltips
 import ./commands
 import ./game
@@ -45,6 +46,7 @@ view Page() {
       </aside>
     </main>
     <tooltips.Tooltips/>
+    <toasts.ToastList/>
   </div>
 }
 

@@ -1,9 +1,12 @@
 // One list of commands feeds the buttons and the keys, so that they can't disagree.
 import widgets/shortcuts
+import widgets/toasts
 import ./game
 import ./music/scale { highest_pitch, lowest_pitch }
 import ./player
 import ./puzzle/board { Board }
+import ./puzzle/hints
+import ./words
 
 pub table Command | label: Str     | keys: Str {
   backward        | "Backward"     | "b"
@@ -16,13 +19,14 @@ pub table Command | label: Str     | keys: Str {
   take_back       | "Take back"    | "backspace"
   play            | "Play or stop" | "p"
   mute            | "Mute"         | "m"
+  hint            | "Hint"         | "h"
   clear           | "Clear"        | "c"
   undo            | "Undo"         | "mod+z"
   redo            | "Redo"         | "mod+shift+z"
 }
 
 fn Command.moves_a_tile(self) -> Bool {
-  self is :backward | :upside_down | :higher | :lower | :earlier | :later | :lay_down
+  self is :backward | :upside_down | :higher | :lower | :earlier | :later | :lay_down | :hint
 }
 
 pub const key_bindings: List<shortcuts.Command<Command>> = Command.all.map(command => {
@@ -40,6 +44,7 @@ pub fn is_available(command: Command) -> Bool {
     :lay_down => piece.spot is none
     :take_back => piece.spot is not none
     :clear => game.board.pieces.any(other => other.spot is not none)
+    :hint => not game.is_accepted
     :undo => game.history.can_undo()
     :redo => game.history.can_redo()
   }
@@ -60,6 +65,7 @@ pub fn run(command: Command) {
     :lay_down => game.lay_down()
     :take_back => game.take_back()
     :clear => game.clear()
+    :hint => give_hint()
     :undo => game.step_back()
     :redo => game.step_forward()
     :play => player.play_or_stop()
@@ -67,6 +73,13 @@ pub fn run(command: Command) {
   }
 
   if command.moves_a_tile() { player.answer_change() }
+}
+
+fn give_hint() {
+  hint = hints.next(game.rulebook, game.board) else panic("every puzzle has a tune")
+  game.follow(hint)
+  place = words.beat_name(game.rulebook.meter, hint.spot.beat)
+  toasts.show("The {words.tile_name(hint.index)} fits like this at {place}.", duration: 3s)
 }
 
 pub fn open_puzzle(index: Int) {

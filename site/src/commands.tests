@@ -57,3 +57,15 @@ test "clearing the board is one step, which can be undone and redone" {
   tab.press("control+shift+z")
   expect tab.count(css(".laid")) == 0 and tab.is_disabled("Redo")
 }
+
+test "a hint mends one tile and says which, and hints can finish the tune" {
+  tab = open_tab("/")
+  click_all(tab, ["Lime tile", "Hint"])
+  expect tab.is_visible("The Amber tile fits like this at bar 2, beat 1.")
+  expect tab.texts(css(".chosen")) == ["Amber tile"] and tab.is_visible("8 beats to fill")
+  expect drawn_at(tab, violet) == (0, 4)
+  click_all(tab, ["Hint", "Hint"])
+  expect tab.is_visible("That’s a tune!") and tab.is_disabled("Hint")
+  tab.click("Undo")
+  expect tab.is_visible("4 beats to fill")
+}

@@ -4,6 +4,7 @@ import extra/undo
 import ./music/tile { Flip }
 import ./puzzle/board { Board, Piece, Spot }
 import ./puzzle/catalog
+import ./puzzle/hints { Hint }
 import ./puzzle/moves { Direction }
 import ./puzzle/notebook { Notebook }
 import ./puzzle/rules
@@ -92,6 +93,11 @@ pub fn clear() {
 }
 
 pub fn replace_board(arranged: Board) { change(next => next = arranged) }
+
+pub fn follow(hint: Hint) {
+  select(hint.index)
+  change(next => hint.apply(edit next))
+}
 
 pub fn step_back() {
   if @history.undo(edit @settled) { save() }

@@ -36,6 +36,7 @@ pub view BoardTools() {
     <IconTool command={:mute} class="ghost" aria-pressed={player.is_muted}>
       <Icon name={if player.is_muted { icons.volume_x } else { icons.volume_2 }}/>
     </IconTool>
+    <Tool command={:hint} class="ghost"><Icon name={icons.lightbulb}/></Tool>
     <button class="primary play" on.click={commands.run(:play)}>
       <Icon name={if player.is_looping { icons.square } else { icons.play }}/>
       if player.is_looping { "Stop" } else { "Play" }

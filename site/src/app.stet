@@ -6,8 +6,10 @@ import ./commands
 import ./game
 import ./hand
 import ./puzzle/catalog
+import ./sharing
 import ./sound/speaker { BrowserSpeaker, Speaker }
 import ./views/finale { Collection }
+import ./views/gift { Gift }
 import ./views/picker { Picker }
 import ./views/stage { Stage }
 import ./views/tools { BoardTools, TileTools }
@@ -45,6 +47,7 @@ view Page() {
         <Collection/>
       </aside>
     </main>
+    if sharing.gift is some(tune) { <Gift tune={tune}/> }
     <tooltips.Tooltips/>
     <toasts.ToastList/>
   </div>

@@ -1,13 +1,13 @@
 // Plays the tune, or a part of it, a tick at a time. So a change is heard as soon as it's made.
 import ./game
 import ./music/tile { ticks_per_beat }
-import ./puzzle/board { LaidNote, Piece, Spot }
+import ./puzzle/board { Board, LaidNote, Piece, Spot }
 import ./sound/score { Backing }
 import ./sound/speaker { Speaker }
 
-// The player's tune goes round until it's stopped, and the rest are played once. An excerpt runs up
-// to the beat before `to`.
-pub type Program = tune | original | excerpt(from: Int, to: Int) | loose_tile(Int)
+// The player's tune goes round until it's stopped, and the rest are played once. A recital is of a
+// tune that isn't on the board, and an excerpt runs up to the beat before `to`.
+pub type Program = tune | recital(Board) | excerpt(from: Int, to: Int) | loose_tile(Int)
 
 pub data Playing { program: Program, tick: Int }
 
@@ -15,7 +15,7 @@ pub var playing: Playing? = none
 pub var is_muted = false
 
 pub live is_looping = @playing?.program == :tune
-pub live is_playing_original = @playing?.program == :original
+pub live is_reciting = @playing?.program is some(:recital(_))
 
 // The tick of the board that's being heard.
 pub live playhead: Int? = if @playing?.program is some(:loose_tile(_)) {
@@ -34,8 +34,8 @@ pub fn play_or_stop() {
   if @is_looping { stop() } else { perform(:tune) }
 }
 
-pub fn play_or_stop_original() {
-  if @is_playing_original { stop() } else { perform(:original) }
+pub fn recite_or_stop(tune: Board) {
+  if @is_reciting { stop() } else { perform(:recital(tune)) }
 }
 
 pub fn mute_or_unmute() {
@@ -90,7 +90,7 @@ action perform(program: Program) {
 // The first tick to play, and the one after the last.
 fn span_of(program: Program) -> (Int, Int) {
   match program {
-    :tune | :original => (0, game.board.beats * ticks_per_beat)
+    :tune | :recital(_) => (0, game.board.beats * ticks_per_beat)
     :excerpt(from, to) => (from * ticks_per_beat, to * ticks_per_beat)
     :loose_tile(index) => (0, game.board.pieces[index].tile.beats * ticks_per_beat)
   }
@@ -111,7 +111,7 @@ fn sound_tick(program: Program, tick: Int, round: Int, due: Duration) {
 fn melody_of(program: Program) -> List<LaidNote> {
   match program {
     :tune | :excerpt(_, _) => game.board.melody()
-    :original => game.puzzle.original_board().melody()
+    :recital(tune) => tune.melody()
     :loose_tile(index) =>
       Piece { ..game.board.pieces[index], spot: Spot { beat: 0, floor: 0 } }.melody()
   }
@@ -120,7 +120,7 @@ fn melody_of(program: Program) -> List<LaidNote> {
 fn backing_of(program: Program, round: Int) -> Backing {
   match program {
     :tune if game.is_accepted => score.band_for(round)
-    :original => :band
+    :recital(_) => :band
     :tune | :excerpt(_, _) => :bass_line
     :loose_tile(_) => :unaccompanied
   }

@@ -117,3 +117,14 @@ test "the original can be heard whatever is on the board, and the firefly doesn'
   expect notes(:lead, after: begun) == [71, 71, 72, 74, 74, 72, 71, 69, 67, 67, 69, 71, 69, 67, 67]
   expect tab.is_visible("Hear the original")
 }
+
+test "a tune from a link is played as it was made, and falls silent when it's put away" {
+  tab = open_tab("/?puzzle=first-light&tiles=0ee-2me-0af-0id")
+  tab.click("Listen")
+  wait(whole_tune)
+  expect notes(:lead) == [71, 71, 72, 74, 74, 72, 71, 69, 67, 67, 69, 71, 69, 71, 71]
+  wait(beat)
+  click_all(tab, ["Listen", "Make my own"])
+  wait(whole_tune)
+  expect notes(:lead).size == 16
+}

@@ -1,6 +1,9 @@
 .origin { margin: 0; color: #d7daf5; }
 .origin strong { color: #ffd966; }
 
+.keepsakes { display: flex; gap: 0.4rem; }
+.keepsakes button { flex: 1; }
+
 .tunes {
   --skyline-height: 2.2rem;
   display: grid;

@@ -4,6 +4,7 @@ import ../commands
 import ../game
 import ../player
 import ../puzzle/catalog { puzzles }
+import ../sharing
 import ./ridge { Skyline }
 
 pub view Congratulations() {
@@ -22,6 +23,9 @@ pub view Congratulations() {
       "."
     </p>
   }
+  <div class="keepsakes">
+    <button on.click={sharing.copy_link()}><Icon name={icons.link}/>"Copy link"</button>
+  </div>
   if @next is some(index) {
     <button class="primary" on.click={commands.open_puzzle(index)}>
       "Next puzzle"
@@ -57,9 +61,9 @@ pub view Collection() {
     if not @has_original {
       <p class="origin">"For a star, rebuild the original by ear."</p>
     }
-    <button on.click={player.play_or_stop_original()}>
-      <Icon name={if player.is_playing_original { icons.square } else { icons.ear }}/>
-      if player.is_playing_original { "Stop the original" } else { "Hear the original" }
+    <button on.click={player.recite_or_stop(game.puzzle.original_board())}>
+      <Icon name={if player.is_reciting { icons.square } else { icons.ear }}/>
+      if player.is_reciting { "Stop the original" } else { "Hear the original" }
     </button>
   </section>
 }

@@ -109,7 +109,7 @@ view Playhead(tick: Int) {
     style.left="{percent(F64(tick), @ticks)}%"
     style.animation-duration="{score.tick_length(game.puzzle).ms()}ms"
   ></div>
-  if not player.is_playing_original and game.board.pitch_at(tick) is some(pitch) {
+  if not player.is_reciting and game.board.pitch_at(tick) is some(pitch) {
     <span
       class="firefly"
       style.left="{percent(x_of(tick), @ticks)}%"

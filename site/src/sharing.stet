@@ -1,0 +1,50 @@
+// Passes a finished tune on in a link, and opens one that has arrived in a link.
+import browser
+import router
+import widgets/toasts
+import ./game
+import ./player
+import ./puzzle/board { Board }
+import ./puzzle/catalog
+import ./puzzle/layout
+import ./puzzle/rules
+
+// Someone else's tune. It's only listened to, so it never replaces the player's own board.
+pub var gift: Board? = none
+
+pub action copy_link() {
+  skip if running
+
+  page_address = "{window.location.origin}{window.location.pathname}"
+  link = "{page_address}?puzzle={game.puzzle.id}&tiles={layout.of(game.board)}"
+  if await Clipboard.write(link) {
+    toasts.show("The link is copied. Whoever opens it will hear your tune.", kind: :success)
+  } else {
+    toasts.show("This browser wouldn’t copy the link, which is {link}", duration: 0s)
+  }
+}
+
+task open_link {
+  id = router.query("puzzle") else return
+  if read_link(id, router.query("tiles") else "") is some((index, tune)) {
+    game.open(index)
+    @gift = tune
+  } else {
+    toasts.show("That link doesn’t hold a whole tune. It may have been cut short.", kind: :error)
+    router.replace("?")
+  }
+}
+
+fn read_link(id: Str, tiles: Str) -> (Int, Board)? {
+  index = try catalog.find(id)
+  tune = try layout.read_board(catalog.puzzles[index], tiles)
+  if not rules.is_accepted(catalog.puzzles[index].rulebook(), tune) { return none }
+  (index, tune)
+}
+
+// The address is cleared too, so that a reload doesn't bring the gift back.
+pub fn put_gift_away() {
+  player.stop()
+  @gift = none
+  router.replace("?")
+}

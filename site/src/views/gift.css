@@ -1,0 +1,9 @@
+.postcard {
+  --skyline-height: 10rem;
+  position: relative;
+  overflow: hidden;
+  border-radius: 0.6rem;
+  background: linear-gradient(#10143a, #4b3a78);
+}
+
+.needle { position: absolute; inset-block: 0; width: 2px; background: white; box-shadow: 0 0 10px 2px white; }

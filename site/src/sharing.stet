@@ -1,4 +1,4 @@
-// Passes a finished tune on in a link, and opens one that has arrived in a link.
+// Passes a finished tune on in a link or a file, and opens one that has arrived in a link.
 import browser
 import router
 import widgets/toasts
@@ -8,6 +8,7 @@ import ./puzzle/board { Board }
 import ./puzzle/catalog
 import ./puzzle/layout
 import ./puzzle/rules
+import ./sound/recording
 
 // Someone else's tune. It's only listened to, so it never replaces the player's own board.
 pub var gift: Board? = none
@@ -22,6 +23,18 @@ pub action copy_link() {
   } else {
     toasts.show("This browser wouldn’t copy the link, which is {link}", duration: 0s)
   }
+}
+
+pub action download() {
+  skip if running
+
+  (played, tune) = (copy game.puzzle, copy game.board)
+  file = await recording.record(played, tune) catch e {
+    toasts.show("This browser couldn’t record the tune: {e}", kind: :error)
+    return
+  }
+
+  Files.download(File([Uint8Array(file)], "{played.id}.wav", type: "audio/wav"))
 }
 
 task open_link {

@@ -1,4 +1,5 @@
-import test_tabs { css, open_tab }
+import math { tau }
+import test_tabs { becomes_true, css, open_tab }
 import ./helpers { finish_first_puzzle, open_puzzle }
 
 with test_tabs
@@ -32,4 +33,43 @@ test "a link that's cut short, made up or breaks a rule is turned away" {
   )
   expect tab.is_visible("That link doesn’t hold a whole tune. It may have been cut short.")
   expect tab.count(css("dialog")) == 0 and tab.count(css(".laid")) == 2
+}
+
+fn samples_of(file: [u8]) -> List<F64> {
+  file[44..].chunks(2).map(pair => F64(i16.wrap(pair.le16(0) else panic("two bytes"))) / 32768.0)
+}
+
+// How strongly a MIDI note sounds in a stretch of samples.
+fn strength(samples: [F64], note: Int) -> F64 {
+  turn = tau * 440.0 * (F64(note - 69) / 12.0).exp2() / 44100.0
+  var across = 0.0, up = 0.0
+  for i, sample in samples {
+    across += sample * (turn * F64(i)).cos()
+    up += sample * (turn * F64(i)).sin()
+  }
+
+  across * across + up * up
+}
+
+test "the saved sound has the tune standing out above the band, and doesn't distort" {
+  set_time_limit(120s)
+  tab = open_tab("/")
+  finish_first_puzzle(tab)
+  tab.click("Stop")
+  tab.click("Save sound")
+  expect becomes_true(60s, () => tab.downloads().size == 1)
+  expect tab.downloads()[0].name == "first-light.wav"
+
+  // It's twice through 16 beats at 126 to the minute, and then a second and a half.
+  samples = samples_of(tab.downloads()[0].body)
+  expect (F64(samples.size) / 44100.0 - 16.74).abs() < 0.01
+  expect samples.all(sample => sample.abs() < 0.99) and samples.any(sample => sample > 0.3)
+
+  // A beat is 21,000 samples. This listens to each for the loudest note from C4 to C6.
+  notes = List.filled_by(25, i => 60 + i)
+  loudest = List.filled_by(15, beat => {
+    notes.max_by(note => strength(samples[beat * 21000 + 2000..beat * 21000 + 6000], note)) else 0
+  })
+
+  expect loudest == [71, 71, 72, 74, 74, 72, 71, 69, 67, 67, 69, 71, 69, 69, 67]
 }

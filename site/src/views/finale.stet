@@ -25,6 +25,10 @@ pub view Congratulations() {
   }
   <div class="keepsakes">
     <button on.click={sharing.copy_link()}><Icon name={icons.link}/>"Copy link"</button>
+    <button aria-busy={sharing.download.running} on.click={sharing.download()}>
+      <Icon name={icons.download}/>
+      "Save sound"
+    </button>
   </div>
   if @next is some(index) {
     <button class="primary" on.click={commands.open_puzzle(index)}>

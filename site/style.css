@@ -5,18 +5,23 @@
 :root {
   --radius: 0.6rem;
   --font-heading: "Iowan Old Style", "Palatino Linotype", Palatino, Georgia, serif;
+  --panel: #171b3d;
+  --good: #7fe3b0;
+  --bad: #ff6b6b;
+  /* The height of one step of the scale on the board. */
+  --row: clamp(18px, min((100dvh - 450px) / 12, 5.4vw), 38px);
+  background: #0b0d24;
+}
+
+/* It's always night here, so the look's dark grays give way to blues. */
+.dark {
   --background: #0b0d24;
   --secondary: #262c5c;
   --accent: #343b78;
   --muted-foreground: #a9aed6;
   --card: #171b3d;
   --popover: #1d2249;
-  --panel: #171b3d;
-  --good: #7fe3b0;
-  --bad: #ff6b6b;
-  /* The height of one step of the scale on the board. */
-  --row: clamp(20px, (100dvh - 450px) / 12, 36px);
-  color-scheme: dark;
+  --border: #ffffff22;
 }
 
 /* These are in the order of the names in words.stet. */
@@ -31,7 +36,9 @@
 .page { max-width: 84rem; margin: 0 auto; padding: 0.75rem clamp(0.5rem, 2vw, 1.5rem) 2rem; }
 
 .masthead { display: flex; align-items: center; gap: 0.5rem; margin-bottom: 0.75rem; }
-.masthead h1 { margin: 0 auto 0 0; font-size: clamp(1.1rem, 4.5vw, 1.6rem); }
+.masthead h1 { margin: 0; font-size: clamp(1rem, 4.8vw, 1.6rem); }
+.masthead p { margin: 0.3rem 0 0 0.6rem; color: var(--muted-foreground); }
+.masthead button:first-of-type { margin-left: auto; }
 
 .workbench { display: grid; grid-template-columns: minmax(0, 1fr) 20rem; gap: 1.25rem; align-items: start; }
 .play-area { display: grid; grid-template-columns: minmax(0, 1fr); gap: 0.75rem; }

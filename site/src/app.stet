@@ -10,6 +10,7 @@ import ./sharing
 import ./sound/speaker { BrowserSpeaker, Speaker }
 import ./views/finale { Collection }
 import ./views/gift { Gift }
+import ./views/help { Coach, Help }
 import ./views/picker { Picker }
 import ./views/stage { Stage }
 import ./views/tools { BoardTools, TileTools }
@@ -38,6 +39,7 @@ view Page() {
           <BoardTools/>
         </div>
         <Stage/>
+        <Coach/>
         <TileTools/>
         <Tray/>
       </div>
@@ -55,13 +57,24 @@ view Page() {
 
 view Masthead() {
   var is_picking = false
+  var shows_help = false
 
   <header class="masthead">
     <h1>"Turn the Tune Over"</h1>
+    <p class="wide-only">"Flip and slide the tiles until they make a tune."</p>
     <button on.click={@is_picking = true}>
       <Icon name={icons.layout_grid}/>
       "Puzzle {game.puzzle_index + 1} of {catalog.puzzles.size}"
     </button>
+    <button
+      class="icon"
+      aria-label="How to play"
+      data-tip="How to play"
+      on.click={@shows_help = true}
+    >
+      <Icon name={icons.circle_question_mark}/>
+    </button>
   </header>
+  if @shows_help { <Help on.close={@shows_help = false}/> }
   if @is_picking { <Picker on.close={@is_picking = false}/> }
 }

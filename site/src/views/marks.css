@@ -2,7 +2,7 @@
 .joins line { stroke-width: 4px; stroke-linecap: round; vector-effect: non-scaling-stroke; }
 .smooth { stroke: var(--good); }
 .leap { stroke: var(--bad); stroke-dasharray: 2 7; }
-.reach { fill: var(--good); opacity: 0.17; }
+.reach { fill: var(--good); opacity: 0.26; }
 
 .mark {
   position: absolute;

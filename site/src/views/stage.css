@@ -1,5 +1,5 @@
 .stage {
-  --edge: clamp(0.5rem, 2.6vw, 2rem);
+  --edge: clamp(0.85rem, 2.6vw, 2rem);
   position: relative;
   overflow: hidden;
   border-radius: 1rem;
@@ -7,7 +7,7 @@
     radial-gradient(1px 1px at 30px 40px, #fff9, transparent) 0 0 / 173px 131px,
     radial-gradient(1.5px 1.5px at 120px 90px, #fff7, transparent) 0 0 / 241px 197px,
     linear-gradient(#10143a, #232a63 55%, #4b3a78 85%);
-  box-shadow: 0 0 0 1px #ffffff1a, 0 1rem 3rem #0006;
+  box-shadow: 0 0 0 1px #ffffff1a;
   user-select: none;
 }
 

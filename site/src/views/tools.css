@@ -20,4 +20,5 @@
   .tools button.icon { width: auto; grid-column: span 1; }
   .tools .place { grid-area: 1 / 5 / 2 / 7; margin: 0; }
   .chosen { display: none; }
+  .board-tools { flex: 1 0 auto; gap: 0.2rem; }
 }

@@ -13,8 +13,8 @@
   position: relative;
   flex: var(--tile-beats) 1 0;
   min-width: 0;
-  height: calc(var(--tile-rows) * max(var(--row) * 0.6, 15px));
-  min-height: 0;
+  height: calc(var(--tile-rows) * var(--row) * 0.55);
+  min-height: 1.5rem;
   padding: 0;
   border-radius: 6px;
   background: color-mix(in oklab, var(--tile) 13%, transparent);

@@ -13,6 +13,7 @@ small { font-size: 0.85rem; line-height: 1.35; color: #b9bde0; }
 .rules li, .complaint { display: flex; align-items: start; gap: 0.6rem; }
 
 .complaint {
+  justify-content: start;
   width: 100%;
   padding: 0.5rem;
   border-radius: 0.5rem;

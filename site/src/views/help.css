@@ -1,0 +1,13 @@
+.coach { margin: 0; color: #ffe9a8; }
+.coach :global(svg) { display: inline; margin-right: 0.4rem; vertical-align: -0.15em; }
+
+.help { width: min(38rem, 100vw - 1.5rem); max-width: none; }
+header { display: flex; align-items: center; justify-content: space-between; }
+h2 { margin: 0; }
+h3 { margin-block: 1.25rem 0; }
+.help p, ul { margin-block: 0.75rem 0; }
+ul { padding-left: 1.2rem; list-style: disc; }
+.help p, li { color: #d7daf5; }
+b { color: white; }
+
+.keys { display: grid; grid-template-columns: repeat(auto-fill, minmax(13rem, 1fr)); gap: 0.2rem 2rem; }

@@ -1,0 +1,45 @@
+import icons { Icon }
+import widgets/dialog
+import widgets/shortcuts
+import ../commands
+import ../game
+
+// Talks the player through the first puzzle, until they've solved it.
+pub view Coach() {
+  if game.puzzle_index != 0 or game.notes.standing(game.puzzle) != :unsolved { return }
+  <p class="coach">
+    <Icon name={icons.sparkles}/>
+    if game.board == game.puzzle.opening_board() and game.selected == 0 {
+      "Each ridge is a scrap of melody. The amber one doesn’t meet its neighbor, so try Backward."
+    } else if game.board.pieces.any(piece => piece.spot is none) {
+      "Drag the other tiles up from the tray. Flip and slide each until its notes light the rings."
+    } else {
+      "Red marks show what to mend. Pick a tile, and flip it or slide it. Hint helps if you’re stuck."
+    }
+  </p>
+}
+
+pub view Help(on.close) {
+  <dialog.Dialog class="help" aria-label="How to play" on.close={on.close()}>
+    <header>
+      <h2>"How to play"</h2>
+      <button class="ghost icon" aria-label="Close" on.click={on.close()}><Icon name={icons.x}/></button>
+    </header>
+    <p>
+      "Each tile is a scrap of a well-known tune, drawn as a ridge. Higher notes are higher up, and "
+      "longer notes are wider. The faint lines in the sky are one step apart."
+    </p>
+    <ul>
+      <li><b>"Lay"</b>" a tile by dragging it into the sky, or by tapping it and then the sky."</li>
+      <li><b>"Flip"</b>" it backward or upside down, and "<b>"slide"</b>" it higher or lower."</li>
+      <li>"The "<b>"green glow"</b>" at a tile’s open end shows where the next can join it."</li>
+      <li>"A "<b>"red mark"</b>" has the number of the rule that’s broken there."</li>
+    </ul>
+    <p>
+      "Any tune that fills the bars and keeps the rules wins, and each puzzle has many. "
+      "Rebuilding the original earns a star."
+    </p>
+    <h3>"Keys"</h3>
+    <shortcuts.Sheet commands={commands.key_bindings} class="keys"/>
+  </dialog.Dialog>
+}

@@ -25,7 +25,7 @@ test "a tile that's dragged from the tray is judged before it's dropped, and lan
   tab = open_tab("/")
   carry(tab, "Lime tile", 10.7, 6.0)
   expect drawn_at(tab, lime) == (8, 7) and tab.is_disabled("Undo")
-  expect tab.is_visible("At bar 3, beat 1: Smooth joins")
+  expect tab.is_visible("A leap at bar 3, beat 1")
   tab.pointer_up()
   expect drawn_at(tab, lime) == (8, 7)
   tab.click("Undo")

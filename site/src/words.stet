@@ -41,21 +41,26 @@ table strong_beats(meter: Meter) -> Str {
   :march or :waltz => "beat 1"
 }
 
-pub fn complaint_heading(rulebook: Rulebook, complaint: Complaint) -> Text {
-  "At {beat_name(rulebook.meter, complaint.beat)}: {complaint.rule.title}"
+table fault_name(rule: Rule) -> Str {
+  :smooth_joins => "A leap"
+  :strong_beats => "A clash"
+  :end_at_home => "A loose end"
 }
 
-pub fn complaint_detail(rulebook: Rulebook, board: Board, complaint: Complaint) -> Text {
-  rule = "Rule {complaint.rule.number}"
-  match complaint.rule {
+pub fn complaint_heading(meter: Meter, complaint: Complaint) -> Text {
+  "{fault_name(complaint.rule)} at {beat_name(meter, complaint.beat)}"
+}
+
+pub fn complaint_detail(board: Board, complaint: Complaint) -> Text {
+  fault = match complaint.rule {
     :smooth_joins => {
       join = rules.join_at(board, complaint.beat) else panic("a leap is always at a join")
-      way = if join.to > join.from { "up" } else { "down" }
-      "The tune leaps {way} {steps(join.steps())}. {rule} allows {rulebook.widest_join}."
+      "The tune {if join.to > join.from { "climbs" } else { "drops" }} {steps(join.steps())}"
     }
-    :strong_beats => "The note clashes with the bass. {rule} wants it in a ring."
-    :end_at_home => "The tune stops away from home. {rule} wants it level with a house."
+    :strong_beats => "The note misses the rings"
+    :end_at_home => "The last note misses the houses"
   }
+  "{fault}, which breaks rule {complaint.rule.number}, “{complaint.rule.title}”."
 }
 
 pub fn summary(empty_beats: Int, complaints: Int) -> Text {

@@ -30,8 +30,8 @@ view ComplaintButton(complaint: Complaint) {
   <button class="plain complaint" on.click={point_out()}>
     <span class="number-badge broken" aria-hidden="true">"{complaint.rule.number}"</span>
     <span>
-      <strong>{words.complaint_heading(game.rulebook, complaint)}</strong>
-      <small>{words.complaint_detail(game.rulebook, game.board, complaint)}</small>
+      <strong>{words.complaint_heading(game.rulebook.meter, complaint)}</strong>
+      <small>{words.complaint_detail(game.board, complaint)}</small>
     </span>
   </button>
 }

@@ -1,5 +1,5 @@
 import test_tabs { BrowserTab, css, open_tab }
-import ../helpers { click_all, percent_of }
+import ../helpers { click_all, open_puzzle, percent_of }
 
 with test_tabs
 
@@ -9,10 +9,10 @@ test "each complaint names its beat and a rule that's stated beside it" {
   tab = open_tab("/")
   expect summary(tab) == "8 beats to fill, 2 things to mend"
   expect tab.texts(css(".complaint strong"))
-    == ["At bar 2, beat 1: Smooth joins", "At bar 2, beat 3: Strong beats agree"]
+    == ["A leap at bar 2, beat 1", "A clash at bar 2, beat 3"]
   expect tab.texts(css(".complaint small")) == [
-    "The tune leaps down 3 steps. Rule 1 allows 2.",
-    "The note clashes with the bass. Rule 2 wants it in a ring.",
+    "The tune drops 3 steps, which breaks rule 1, “Smooth joins”.",
+    "The note misses the rings, which breaks rule 2, “Strong beats agree”.",
   ]
   expect tab.texts(css(".rules strong")) == ["Smooth joins", "Strong beats agree"]
   expect tab.is_visible("Where two tiles meet, the tune moves 2 steps at most.")
@@ -46,7 +46,7 @@ test "one flip mends both complaints, and lights every ring that's been reached"
 test "an upward leap is called one" {
   tab = open_tab("/")
   click_all(tab, ["Backward", "Higher", "Higher", "Higher"])
-  expect tab.is_visible("The tune leaps up 3 steps. Rule 1 allows 2.")
+  expect tab.is_visible("The tune climbs 3 steps, which breaks rule 1, “Smooth joins”.")
 }
 
 test "a complaint selects the tile that it's about" {
@@ -60,4 +60,19 @@ test "an empty board has only beats to fill" {
   tab = open_tab("/")
   tab.click("Clear")
   expect summary(tab) == "16 beats to fill" and tab.count(css(".ring.lit")) == 0
+}
+
+test "a waltz that ends away from home is told so, at its last beat" {
+  tab = open_tab("/")
+  open_puzzle(tab, "Please Stand")
+
+  // The teal tile is laid as e d. Its d is held over the last bar's strong beat, above a bass of c.
+  click_all(tab, ["Teal tile", "Lay down"])
+  for _ in 0..20 { tab.press("right") }
+  expect tab.texts(css(".complaint strong"))
+    == ["A clash at bar 6, beat 1", "A loose end at bar 6, beat 3"]
+  expect tab.is_visible("The last note misses the houses, which breaks rule 3, “End at home”.")
+  expect tab.texts(css(".mark")) == ["2", "3"] and tab.count(css(".house.lit")) == 0
+  tab.click("Lower")
+  expect summary(tab) == "14 beats to fill" and tab.count(css(".house.lit")) == 1
 }

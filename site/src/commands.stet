@@ -2,6 +2,7 @@
 import widgets/shortcuts
 import widgets/toasts
 import ./game
+import ./hand
 import ./music/scale { highest_pitch, lowest_pitch }
 import ./player
 import ./puzzle/board { Board }
@@ -83,6 +84,7 @@ fn give_hint() {
 }
 
 pub fn open_puzzle(index: Int) {
+  hand.abandon_drag()
   player.stop()
   game.open(index)
 }

@@ -69,3 +69,10 @@ test "a hint mends one tile and says which, and hints can finish the tune" {
   tab.click("Undo")
   expect tab.is_visible("4 beats to fill")
 }
+
+test "hints alone can finish the biggest puzzle" {
+  tab = open_tab("/")
+  helpers.open_puzzle(tab, "The Notebook")
+  for _ in 0..7 { tab.click("Hint") }
+  expect tab.is_visible("That’s a tune!")
+}

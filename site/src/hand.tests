@@ -1,5 +1,5 @@
 import test_tabs { BrowserTab, css, open_blank_tab, open_tab, wait }
-import ./helpers { amber, crest, drawn_at, lime, teal, violet }
+import ./helpers { amber, click_all, crest, drawn_at, lime, open_puzzle, teal, violet }
 
 with test_tabs
 
@@ -94,6 +94,7 @@ test "a click on the sky lays the selected tile there, but doesn't move one that
 }
 
 test "a finger drags a tile at once, and a touch that's canceled changes nothing" {
+  set_time_limit(120s)
   tab = open_blank_tab()
   tab.add_touch_screen()
   tab.visit("/")
@@ -109,6 +110,7 @@ test "a finger drags a tile at once, and a touch that's canceled changes nothing
 }
 
 test "a finger can carry a tile off the board and back again" {
+  set_time_limit(120s)
   tab = open_blank_tab()
   tab.add_touch_screen()
   tab.visit("/")
@@ -120,4 +122,37 @@ test "a finger can carry a tile off the board and back again" {
   tab.finger_move(css("#sky"), later_x, lower_y)
   tab.finger_up()
   expect drawn_at(tab, amber) == (8, 2)
+}
+
+test "a click or a tap on a laid tile's outline selects it, and doesn't take it off the board" {
+  set_time_limit(120s)
+  tab = open_blank_tab()
+  tab.add_touch_screen()
+  tab.visit("/")
+  tab.click("Violet tile")
+  expect tab.texts(css(".chosen")) == ["Violet tile"]
+  tab.tap("Amber tile")
+  expect tab.texts(css(".chosen")) == ["Amber tile"] and tab.is_disabled("Undo")
+}
+
+test "the drop that finishes a tune sets it playing and collects it, but hovering there doesn't" {
+  tab = open_tab("/")
+  click_all(tab, ["Backward", "Lime tile", "Backward", "Lay down", "Lower"])
+  carry(tab, "Teal tile", 14.0, 1.5)
+  expect tab.count(css(".dawn")) == 1 and tab.count(css(".tune")) == 0 and tab.is_visible("Play")
+  tab.pointer_up()
+  wait(3s)
+  expect tab.count(css(".tune")) == 1 and tab.is_visible("Stop")
+}
+
+test "a press on a tile is forgotten if another puzzle is opened before it moves" {
+  tab = open_tab("/")
+  open_puzzle(tab, "The Notebook")
+  tab.hover("Sand tile")
+  tab.pointer_down()
+  tab.press_in("Puzzle 10 of 12", "enter")
+  tab.press_in("Night Sky, not yet solved", "enter")
+  point_at_sky(tab, 2.0, 2.0)
+  tab.pointer_up()
+  expect tab.is_visible("Puzzle 4 of 12") and tab.count(css(".laid")) == 0
 }

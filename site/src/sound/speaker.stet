@@ -22,18 +22,20 @@ var performance: Performance? = none
 pub data BrowserSpeaker {}
 
 pub BrowserSpeaker is Speaker {
-  fn start_over(self) { fade_out() }
+  fn start_over(self) { replace_performance() }
 
   fn play(self, tone: Tone) { schedule(tone) }
 }
 
-fn fade_out() {
-  finished = @performance.take() else return
-  finished.volume.gain.set_target_at_time(0, finished.volume.context.current_time, 0.02)
+fn replace_performance() {
+  if @performance is some(finished) {
+    finished.volume.gain.set_target_at_time(0, finished.volume.context.current_time, 0.02)
+  }
+
+  @performance = begin_performance()
 }
 
 fn schedule(tone: Tone) {
-  if @performance is none { @performance = begin_performance() }
   edit current = @performance else return
   now = current.volume.context.current_time
 

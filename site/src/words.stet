@@ -44,7 +44,7 @@ table strong_beats(meter: Meter) -> Str {
 table fault_name(rule: Rule) -> Str {
   :smooth_joins => "A leap"
   :strong_beats => "A clash"
-  :end_at_home => "A loose end"
+  :end_at_home  => "A loose end"
 }
 
 pub fn complaint_heading(meter: Meter, complaint: Complaint) -> Text {
@@ -60,6 +60,7 @@ pub fn complaint_detail(board: Board, complaint: Complaint) -> Text {
     :strong_beats => "The note misses the rings"
     :end_at_home => "The last note misses the houses"
   }
+
   "{fault}, which breaks rule {complaint.rule.number}, “{complaint.rule.title}”."
 }
 

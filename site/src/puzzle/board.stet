@@ -62,6 +62,12 @@ pub fn Board.lay(edit self, index: Int, spot: Spot) -> ignorable Bool {
 pub fn Board.take_back(edit self, index: Int) { @pieces[index].spot = none }
 
 pub fn Board.flip(edit self, index: Int, flip: Flip) {
+  require 0 <= index < @pieces.size
+  claim @pieces[index].tile == (old @pieces[index].tile).flipped(flip)
+  claim every i, was in old @pieces {
+    @pieces[i].spot == was.spot and (i == index or @pieces[i] == was)
+  }
+
   @pieces[index].tile = @pieces[index].tile.flipped(flip)
 }
 

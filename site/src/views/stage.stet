@@ -29,7 +29,12 @@ pub view Stage() {
     <ol class="bars" aria-hidden="true">
       for bar in 1..=@beats / game.rulebook.meter.beats_per_bar { <li>"Bar {bar}"</li> }
     </ol>
-    <div id="sky" class="sky" role="presentation" on.click={if event.target_is_self { hand.tap_sky(event) }}>
+    <div
+      id="sky"
+      class="sky"
+      role="presentation"
+      on.click={if event.target_is_self { hand.tap_sky(event) }}
+    >
       <Guides/>
       for index, piece in game.board.pieces key index {
         if piece.spot is some(spot) {

@@ -9,7 +9,7 @@
   --good: #7fe3b0;
   --bad: #ff6b6b;
   /* The height of one step of the scale on the board. */
-  --row: clamp(18px, min((100dvh - 450px) / 12, 5.4vw), 38px);
+  --row: clamp(18px, min((100dvh - 350px) / 15, 5.4vw), 38px);
   background: #0b0d24;
 }
 

@@ -113,7 +113,7 @@ pub const puzzles: List<Puzzle> = [
     id: "falling-blocks",
     name: "Falling Blocks",
     clue: "A Russian peddler’s song that became a video game’s.",
-    source: "Korobeiniki",
+    source: "Korobeiniki, the Tetris tune",
     chapter: :ridges,
     musical_key: MusicalKey { home: 69, mode: :minor },
     tempo: 138,

@@ -95,7 +95,10 @@ fn candidates(rulebook: Rulebook, arranged: Board, stage: Stage) -> List<Hint> {
     }
   }
 
-  found
+  // The first of equally good choices wins, so this keeps hints toward the middle of the sky.
+  found.sorted_by(
+    hint => (2 * hint.spot.floor + hint.tile.height - lowest_pitch - highest_pitch).abs()
+  )
 }
 
 fn suits_bass(rulebook: Rulebook, posed: Tile, spot: Spot) -> Bool {

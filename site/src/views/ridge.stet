@@ -27,8 +27,10 @@ pub view Ridge(drawn: Tile) {
   </span>
 }
 
-// A whole board in miniature. Tiles that are in the tray stand faintly along the bottom.
+// A whole board in miniature. While it's empty, the tray's tiles stand faintly in a row.
 pub view Skyline(drawn: Board) {
+  live is_empty = drawn.pieces.all(piece => piece.spot is none)
+
   <svg
     class="skyline"
     viewBox="0 0 {drawn.beats * ticks_per_beat} {geometry.rows}"
@@ -36,6 +38,7 @@ pub view Skyline(drawn: Board) {
     aria-hidden="true"
   >
     for index, piece in drawn.pieces key index {
+      if piece.spot is none and not @is_empty { continue }
       in_a_row = drawn.pieces[..index].sum(earlier => Int(earlier.tile.beats))
       spot = piece.spot else Spot { beat: in_a_row, floor: -1 }
       top = highest_pitch - spot.floor - piece.tile.height

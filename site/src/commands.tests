@@ -76,3 +76,12 @@ test "hints alone can finish the biggest puzzle" {
   for _ in 0..7 { tab.click("Hint") }
   expect tab.is_visible("That’s a tune!")
 }
+
+test "a tile in the tray is drawn just as it will be laid" {
+  tab = open_tab("/")
+  click_all(tab, ["Teal tile", "Backward"])
+  in_tray = tab.attribute(css(".slot.color-1 .crest"), "d")
+  expect in_tray == "M0 0.5L0.5 0.5H3.5L4.5 0.5H4.5L5.5 1.5H7.5H8"
+  tab.click("Lay down")
+  expect in_tray == crest(tab, teal)
+}

@@ -30,6 +30,7 @@ test "a later puzzle states its own rules, and counts its own bars" {
   open_puzzle(tab, "Please Stand")
   expect tab.texts(css(".rules strong")) == ["Smooth joins", "Strong beats agree", "End at home"]
   expect tab.is_visible("Where two tiles meet, the tune moves 1 step at most.")
+  expect tab.has_text(css(".rules"), "On beat 1 of each bar, the tune passes through a ring.")
   expect tab.texts(css(".beat")).join("") == "123123123123123123"
   expect tab.count(css(".beat.strong")) == 6 and tab.count(css(".house")) == 2
 }

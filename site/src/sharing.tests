@@ -22,6 +22,13 @@ test "a link shows a friend the tune, and leaves their own board and tunes alone
   expect friend.count(css(".laid")) == 1 and friend.count(css(".tune")) == 0
 }
 
+test "a link's picture has each tile at its own tick and height" {
+  tab = open_tab("/?puzzle=first-light&tiles=0ee-0md-0af-0id")
+  corners =
+    List.filled_by(4, color => tab.attribute(css(".postcard .color-{color}"), "transform") else "")
+  expect corners == ["translate(8 4)", "translate(24 7)", "translate(0 4)", "translate(16 6)"]
+}
+
 test "a link that's cut short, made up or breaks a rule is turned away" {
   tab = open_tab(
     each(

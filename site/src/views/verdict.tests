@@ -16,6 +16,10 @@ test "each complaint names its beat and a rule that's stated beside it" {
   ]
   expect tab.texts(css(".rules strong")) == ["Smooth joins", "Strong beats agree"]
   expect tab.is_visible("Where two tiles meet, the tune moves 2 steps at most.")
+  expect tab.has_text(
+    css(".rules"),
+    "On beats 1 and 3 of each bar, the tune passes through a ring.",
+  )
 }
 
 test "a complaint is marked on the board, where it happens" {

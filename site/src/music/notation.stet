@@ -1,7 +1,7 @@
 // Reads the shorthand in which the puzzles' tunes are written. Each character is one tick. A letter
 // starts a note, a dash holds it, and spaces are only for the eye. Every tune is written as if its
 // home were c.
-import ./scale { lowest_pitch }
+import ./scale { Pitch, lowest_pitch }
 import ./tile { Note, Tile }
 
 // From the lowest pitch to the highest. The capitals are outside the home octave.
@@ -10,7 +10,7 @@ const letters = "GABcdefgabCD"
 // A tile, and the pitch of its lowest note where it was written.
 pub data Phrase { tile: Tile, floor: Int }
 
-pub fn read_pitch(letter: u8) -> Int? { (try letters.bytes.find(letter)) + lowest_pitch }
+pub fn read_pitch(letter: u8) -> Pitch? { (try letters.bytes.find(letter)) + lowest_pitch }
 
 pub fn read_phrase(written: Str) -> Phrase? {
   floor = try written.bytes.filter_map(read_pitch).min()

@@ -2,9 +2,11 @@
 
 pub const steps_per_octave = 7
 
-// The melody stays between these two.
+// The melody stays between these two, and so does the bass line as it's written.
 pub const lowest_pitch = -3
 pub const highest_pitch = 8
+
+pub type Pitch = Int where lowest_pitch <= it <= highest_pitch
 
 pub fn is_home(pitch: Int) -> Bool { pitch % steps_per_octave == 0 }
 

@@ -4,7 +4,7 @@
 pub const ticks_per_beat = 2
 
 // `step` counts steps of the scale, up from the tile's lowest note. `length` is in ticks.
-pub data Note { step: Size, length: Size }
+pub data Note { step: Size, length: Size } where length >= 1
 
 pub type Flip = backward | upside_down
 
@@ -87,6 +87,10 @@ pub fn Tile.step_at(self, tick: Int) -> Size {
   require 0 <= tick < @beats * ticks_per_beat
   claim any i, note in @notes {
     note.step == result and 0 <= tick - @notes[..i].sum(earlier => earlier.length) < note.length
+  }
+
+  claim every i, note in @notes {
+    if 0 <= tick - @notes[..i].sum(earlier => earlier.length) < note.length { result == note.step }
   }
 
   var end = 0

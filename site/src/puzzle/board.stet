@@ -114,7 +114,31 @@ pub fn Board.pitch_at(self, tick: Int) -> Int? {
 // A note of the melody, where it's heard.
 pub data LaidNote { tick: Int, pitch: Int, length: Int }
 
+pub spec fn LaidNote.is_sounding(self, tick: Int) -> Bool { @tick <= tick < @tick + @length }
+
 pub fn Piece.melody(self) -> List<LaidNote> {
+  // A laid tile is heard note for note, so a repeated note is never tied or a long one split.
+  claim result.size == if @spot is none { 0 } else { @tile.notes.size }
+  claim every i, heard in result {
+    @spot is some(spot)
+      and heard.tick == 2 * spot.beat + @tile.notes[..i].sum(earlier => earlier.length)
+      and heard.pitch == spot.floor + @tile.notes[i].step
+      and heard.length == @tile.notes[i].length
+  }
+
+  // Its notes stay inside its beats, and come one at a time.
+  claim every heard in result {
+    @spot is some(spot)
+      and 2 * spot.beat <= heard.tick
+      and heard.tick + heard.length <= 2 * (spot.beat + @tile.beats)
+  }
+
+  claim every later in 0..result.size {
+    every earlier in 0..later {
+      result[earlier].tick + result[earlier].length <= result[later].tick
+    }
+  }
+
   spot = @spot else return []
   var notes = List<LaidNote>(), tick = spot.beat * ticks_per_beat
   for note in @tile.notes {
@@ -125,6 +149,69 @@ pub fn Piece.melody(self) -> List<LaidNote> {
   notes
 }
 
+// The tune that's heard, collected and starred. The rules go by `pitch_at`, and these claims say
+// that the two are the same tune.
 pub fn Board.melody(self) -> List<LaidNote> {
-  @pieces.flat_map(piece => piece.melody()).sorted_by(note => note.tick)
+  // For as long as a note is heard, its pitch is the one that's judged.
+  claim every note in result {
+    every tick: Int {
+      if note.is_sounding(tick) { @pitch_at(tick) == note.pitch }
+    }
+  }
+
+  // Nothing is judged that isn't heard.
+  claim every tick: Int {
+    if @pitch_at(tick) is not none {
+      any note in result { note.is_sounding(tick) }
+    }
+  }
+
+  // The notes are the tiles' own, and each has ended before the next begins.
+  claim is_permutation(result, @pieces.flat_map(piece => piece.melody()))
+  claim every note in result { note.length >= 1 }
+  claim every later in 0..result.size {
+    every earlier in 0..later {
+      result[earlier].tick + result[earlier].length <= result[later].tick
+    }
+  }
+
+  notes = @pieces.flat_map(piece => piece.melody())
+  proof notes_are_apart(@pieces)
+  prove every i, a in notes {
+    every j, b in notes { i == j or a.is_apart_from(b) }
+  }
+
+  notes.sorted_by(note => note.tick)
+}
+
+spec fn LaidNote.is_apart_from(self, other: LaidNote) -> Bool {
+  @tick + @length <= other.tick or other.tick + other.length <= @tick
+}
+
+// A tile's notes stay inside its beats, so tiles that don't overlap have notes that don't.
+proof fn notes_are_apart(pieces: [Piece]) {
+  require every piece in pieces { piece.melody() returns _ }
+  require every i, a in pieces {
+    every j, b in pieces { i == j or not a.overlaps(b) }
+  }
+
+  spec notes = pieces.flat_map(piece => piece.melody())
+  claim every i, a in notes {
+    every j, b in notes { i == j or a.is_apart_from(b) }
+  }
+
+  if pieces.last() is some(last) {
+    rest = pieces[..pieces.size - 1]
+    notes_are_apart(rest)
+    prove notes == rest.flat_map(piece => piece.melody()) + last.melody()
+    prove every piece in rest {
+      every a in piece.melody() {
+        every b in last.melody() { a.is_apart_from(b) }
+      }
+    }
+
+    prove every a in rest.flat_map(piece => piece.melody()) {
+      every b in last.melody() { a.is_apart_from(b) }
+    }
+  }
 }

@@ -78,4 +78,11 @@ pub fn Puzzle.original_board(self) -> Board {
 }
 
 // This goes by the sound, since tiles can look alike and some are the same both ways round.
-pub fn Puzzle.is_original(self, made: Board) -> Bool { made.melody() == @original_board().melody() }
+pub fn Puzzle.is_original(self, made: Board) -> Bool {
+  // No star goes to a tune that's judged to differ from the original, even for a tick.
+  claim if result {
+    every tick: Int { made.pitch_at(tick) == @original_board().pitch_at(tick) }
+  }
+
+  made.melody() == @original_board().melody()
+}

@@ -1,5 +1,5 @@
 // The rules that a tune has to meet, and the complaints about one that doesn't.
-import ../music/scale
+import ../music/scale { Pitch }
 import ../music/tile { ticks_per_beat }
 import ./board { Board }
 
@@ -12,7 +12,7 @@ pub table Meter | beats_per_bar: Int | stride: Int {
 
 // What one puzzle asks for. `bass` has the bass line's pitch on each strong beat, and `widest_join`
 // is how many steps the melody may move from one tile to the next.
-pub data Rulebook { meter: Meter, bass: List<Int>, widest_join: Int, ends_at_home: Bool }
+pub data Rulebook { meter: Meter, bass: List<Pitch>, widest_join: Int, ends_at_home: Bool }
 
 pub fn Rulebook.beats(self) -> Int { @bass.size * @meter.stride }
 

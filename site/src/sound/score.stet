@@ -1,7 +1,7 @@
 // Decides what's played on each tick. Making the sound is left to synth.stet.
 import ../music/scale { steps_per_octave }
 import ../music/tile { ticks_per_beat }
-import ../puzzle/board { LaidNote }
+import ../puzzle/board { Board, LaidNote }
 import ../puzzle/puzzle { Puzzle }
 import ../puzzle/rules { Rulebook }
 
@@ -34,6 +34,32 @@ pub fn sounds_at(
   backing: Backing,
   tick: Int,
 ) -> List<Sound> {
+  require 0 <= tick < rulebook.beats() * ticks_per_beat
+  spec bass = rulebook.bass_at(tick / 2)
+
+  // The lead plays a note if one begins here, and never two. The bells only double it.
+  claim result.count(sound => sound.instrument == :lead)
+    == if melody.any(note => note.tick == tick) { 1 } else { 0 }
+  claim every sound in result {
+    if sound.instrument is :lead | :bell {
+      melody.has(LaidNote { tick, pitch: sound.pitch, length: sound.length })
+    }
+  }
+
+  // The bass that's heard is the one that the rules go by, and it's there on each strong beat.
+  claim every sound in result {
+    if sound.instrument == :bass { sound.pitch == bass }
+  }
+
+  claim if backing != :unaccompanied and tick % 2 == 0 and rulebook.is_strong(tick / 2) {
+    any sound in result { sound.instrument == :bass and sound.is_accented }
+  }
+
+  // The band plays only notes that agree with it.
+  claim every sound in result {
+    if sound.instrument is :harp | :strings { scale.agrees(sound.pitch, bass) }
+  }
+
   var sounds = List<Sound>()
   if melody.first_where(note => note.tick == tick) is some(note) {
     sounds.push(Sound { instrument: :lead, pitch: note.pitch, length: note.length })
@@ -46,6 +72,33 @@ pub fn sounds_at(
     :unaccompanied => sounds
     :bass_line => sounds + bass_line_at(rulebook, tick)
     :band | :band_with_bells => sounds + band_at(rulebook, tick)
+  }
+}
+
+// This holds for any board, with its tiles flipped or not, and with or without gaps.
+pub proof fn the_lead_plays_what_is_judged(
+  rulebook: Rulebook,
+  board: Board,
+  backing: Backing,
+  tick: Int,
+) {
+  require board.beats == rulebook.beats() and 0 <= tick < 2 * board.beats
+
+  claim if board.melody() returns melody {
+    if sounds_at(rulebook, melody, backing, tick) returns sounds {
+      // Whatever it plays has the pitch that's judged, for as long as it lasts.
+      (every sound in sounds {
+        if sound.instrument == :lead {
+          every held in tick..tick + sound.length { board.pitch_at(held) == sound.pitch }
+        }
+      })
+        // It plays each of the tune's notes, at its time and for its length.
+        and every note in melody {
+          if note.tick == tick {
+            sounds.has(Sound { instrument: :lead, pitch: note.pitch, length: note.length })
+          }
+        }
+    }
   }
 }
 

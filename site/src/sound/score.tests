@@ -1,4 +1,5 @@
 import ../puzzle/catalog { puzzles }
+import ../puzzle/helpers { jumbled }
 
 // Each sound of one instrument in a puzzle's original tune, as its tick, pitch and length.
 fn part(played: Puzzle, backing: Backing, instrument: Instrument) -> List<(Int, Int, Int)> {
@@ -24,6 +25,23 @@ test "the lead plays exactly the notes that the rules judge, under any backing" 
     }
 
     expect sounding == List.filled_by(original.beats * 2, tick => original.pitch_at(tick))
+  }
+}
+
+test "the lead plays what's judged when tiles are flipped, moved or missing" (
+  seed: u64,
+  backing: Backing,
+) {
+  for played in puzzles {
+    arranged = jumbled(played, seed, gaps: Int(seed % 3))
+    var sounding = List<Int?>.filled(arranged.beats * 2, none)
+    for tick in 0..arranged.beats * 2 {
+      for sound in sounds_at(played.rulebook(), arranged.melody(), backing, tick) {
+        if sound.instrument == :lead { sounding[tick..tick + sound.length].fill(sound.pitch) }
+      }
+    }
+
+    expect sounding == List.filled_by(arranged.beats * 2, tick => arranged.pitch_at(tick))
   }
 }
 

@@ -32,7 +32,9 @@ pub type Tile {
 
 // Returns none unless the notes last for a whole number of beats.
 pub fn Tile.of(notes: [Note]) -> Tile? {
-  claim if result is some(tile) { tile.notes == notes }
+  spec length = notes.sum(note => note.length)
+  claim (result is none) == (length == 0 or length % 2 != 0)
+  claim if result is some(tile) { tile.notes == notes and tile.pose == Pose {} }
 
   ticks = notes.sum(note => Int(note.length))
   if ticks == 0 or ticks % ticks_per_beat != 0 { return none }
@@ -71,6 +73,13 @@ pub proof fn flipping_twice_restores(tile: Tile, flip: Flip) {
 pub proof fn flips_work_in_either_order(tile: Tile) {
   claim tile.flipped(:backward).flipped(:upside_down)
     == tile.flipped(:upside_down).flipped(:backward)
+}
+
+// A board is saved as its tiles' poses, so a pose has to say all that flipping has done.
+pub proof fn a_pose_settles_the_notes(dealt: Tile, pose: Pose, flip: Flip) {
+  spec posed = dealt.in_pose(pose)
+  claim dealt.in_pose(dealt.pose) == dealt
+  claim dealt.in_pose(posed.flipped(flip).pose) == posed.flipped(flip)
 }
 
 pub fn Tile.in_pose(self, pose: Pose) -> Tile {

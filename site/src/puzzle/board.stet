@@ -13,8 +13,17 @@ pub fn Piece.covers(self, beat: Int) -> Bool {
 }
 
 pub fn Piece.overlaps(self, other: Piece) -> Bool {
+  claim result == any beat: Int { @covers(beat) and other.covers(beat) }
+
   mine = @spot else return false
   theirs = other.spot else return false
+
+  // If they share any beat, they share the one on which the later of them starts.
+  spec later = max(mine.beat, theirs.beat)
+  prove if mine.beat < theirs.beat + other.tile.beats and theirs.beat < mine.beat + @tile.beats {
+    @covers(later) and other.covers(later)
+  }
+
   mine.beat < theirs.beat + other.tile.beats and theirs.beat < mine.beat + @tile.beats
 }
 
@@ -27,6 +36,8 @@ pub type Board { pub readonly beats: Size, pub readonly pieces: List<Piece> }
   claim every piece in @pieces {
     if piece.spot is some(spot) { fits(piece.tile, spot, @beats) }
   }
+  // It takes all of the tiles to fill it.
+  claim @beats == @pieces.sum(piece => piece.tile.beats)
   // No two tiles sound at once.
   claim every i, a in @pieces {
     every j, b in @pieces { i == j or not a.overlaps(b) }
@@ -34,6 +45,8 @@ pub type Board { pub readonly beats: Size, pub readonly pieces: List<Piece> }
 
 // The tiles start in the tray, and it takes all of them to fill the board.
 pub fn Board.new(tiles: [Tile]) -> Board {
+  claim result.pieces == tiles.map(tile => Piece { tile })
+
   Board { beats: tiles.sum(tile => Int(tile.beats)), pieces: tiles.map(tile => Piece { tile }) }
 }
 
@@ -59,7 +72,14 @@ pub fn Board.lay(edit self, index: Int, spot: Spot) -> ignorable Bool {
   true
 }
 
-pub fn Board.take_back(edit self, index: Int) { @pieces[index].spot = none }
+pub fn Board.take_back(edit self, index: Int) {
+  require 0 <= index < @pieces.size
+  claim every i, was in old @pieces {
+    @pieces[i] == if i == index { Piece { tile: was.tile } } else { was }
+  }
+
+  @pieces[index].spot = none
+}
 
 pub fn Board.flip(edit self, index: Int, flip: Flip) {
   require 0 <= index < @pieces.size
@@ -72,6 +92,11 @@ pub fn Board.flip(edit self, index: Int, flip: Flip) {
 }
 
 pub fn Board.set_pose(edit self, index: Int, pose: Pose) {
+  require 0 <= index < @pieces.size
+  claim every i, was in old @pieces {
+    @pieces[i] == if i == index { Piece { ..was, tile: was.tile.in_pose(pose) } } else { was }
+  }
+
   @pieces[index].tile = @pieces[index].tile.in_pose(pose)
 }
 
@@ -105,6 +130,9 @@ pub fn Board.pitch_at(self, tick: Int) -> Int? {
       result == spot.floor + piece.tile.step_at(tick - spot.beat * ticks_per_beat)
     }
   }
+
+  // Whatever sounds is within the bars and within the sky.
+  claim if result is some(pitch) { 0 <= tick < 2 * @beats and -3 <= pitch <= 8 }
 
   piece = @pieces[try @piece_at(tick.floor_div(ticks_per_beat))]
   spot = try piece.spot

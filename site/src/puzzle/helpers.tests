@@ -24,8 +24,8 @@ pub fn laid_out(phrases: [Str]) -> Board {
 // The beat on which each tile starts, or -1 for one that's in the tray.
 pub fn starts(laid: Board) -> List<Int> { laid.pieces.map(piece => piece.spot?.beat else -1) }
 
-// A puzzle's tiles in any order, pose and height. They fill the board, but for `gaps` of them, which
-// are left in the tray.
+// A puzzle's tiles in any order, pose and height. They fill the board, but for `gaps` of them,
+// which are left in the tray.
 pub fn jumbled(played: Puzzle, seed: u64, gaps: Int = 0) -> Board {
   var rng = random.new(seed), laid = played.empty_board(), beat = 0
   var order = List.filled_by(laid.pieces.size, i => i)

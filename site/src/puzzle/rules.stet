@@ -16,7 +16,13 @@ pub data Rulebook { meter: Meter, bass: List<Pitch>, widest_join: Int, ends_at_h
 
 pub fn Rulebook.beats(self) -> Int { @bass.size * @meter.stride }
 
-pub fn Rulebook.is_strong(self, beat: Int) -> Bool { beat % @meter.stride == 0 }
+pub fn Rulebook.is_strong(self, beat: Int) -> Bool {
+  // The first beat of each bar is strong, and so is the third in a bar of four.
+  spec place = beat.floor_mod(@meter.beats_per_bar)
+  claim result == (place == 0 or (place == 2 and @meter.beats_per_bar == 4))
+
+  beat % @meter.stride == 0
+}
 
 pub fn Rulebook.bass_at(self, beat: Int) -> Int { @bass[beat / @meter.stride] }
 
@@ -28,10 +34,17 @@ pub table Rule | number: Int | title: Str {
 
 // The rules that this puzzle states.
 pub fn Rulebook.rules(self) -> List<Rule> {
+  claim result.has(:smooth_joins) and result.has(:strong_beats)
+  claim result.has(:end_at_home) == @ends_at_home
+
   Rule.all.filter(rule => rule != :end_at_home or @ends_at_home)
 }
 
 pub data Complaint { beat: Int, rule: Rule }
+
+spec fn Complaint.comes_before(self, other: Complaint) -> Bool {
+  @beat < other.beat or (@beat == other.beat and @rule.number < other.rule.number)
+}
 
 // Where one tile ends and the next begins, with the pitch on each side.
 pub data Join { beat: Int, from: Int, to: Int }
@@ -39,6 +52,13 @@ pub data Join { beat: Int, from: Int, to: Int }
 pub fn Join.steps(self) -> Int { (@to - @from).abs() }
 
 pub fn join_at(board: Board, beat: Int) -> Join? {
+  // A leap is worded and drawn from these pitches.
+  claim if result is some(join) {
+    join.beat == beat
+      and board.pitch_at(2 * beat - 1) == join.from
+      and board.pitch_at(2 * beat) == join.to
+  }
+
   if board.piece_at(beat - 1) == board.piece_at(beat) { return none }
   tick = beat * ticks_per_beat
   Join { beat, from: try board.pitch_at(tick - 1), to: try board.pitch_at(tick) }
@@ -104,6 +124,11 @@ pub fn complaints(rulebook: Rulebook, board: Board) -> List<Complaint> {
     any piece in board.pieces { piece.covers(complaint.beat) }
   }
 
+  // They come in order, and none is made twice.
+  claim every later in 0..result.size {
+    every earlier in 0..later { result[earlier].comes_before(result[later]) }
+  }
+
   var found = List<Complaint>()
   for beat in 0..board.beats {
     for rule in Rule.all {
@@ -116,6 +141,7 @@ pub fn complaints(rulebook: Rulebook, board: Board) -> List<Complaint> {
 
 pub fn empty_beats(board: Board) -> Int {
   claim result >= 0
+  claim result == range_list(0, board.beats).count(beat => board.piece_at(beat) is none)
   claim (result == 0) == every beat in 0..board.beats { board.piece_at(beat) is not none }
 
   var empty = 0

@@ -1,5 +1,7 @@
+import ../model
 import ./board { Spot }
 import ./helpers { starts }
+import ./layout
 import ./rules
 
 test "each puzzle's tiles fill its bars, and the tune that they came from is accepted" {
@@ -9,6 +11,16 @@ test "each puzzle's tiles fill its bars, and the tune that they came from is acc
   expect original.beats % tried.meter.beats_per_bar == 0
   expect rules.complaints(tried.rulebook(), original) == []
   expect rules.is_accepted(tried.rulebook(), original) and tried.is_original(original)
+}
+
+test "joins are of two steps until the last four puzzles, and tunes end at home from the fifth" {
+  expect puzzles.map(it => it.rulebook().widest_join) == [2, 2, 2, 2, 2, 2, 2, 2, 1, 1, 1, 1]
+  expect puzzles.map(it => it.rulebook().rules().size) == [2, 2, 2, 2, 3, 3, 3, 3, 3, 3, 3, 3]
+}
+
+test "the model also accepts the tune that each puzzle was cut from" {
+  index = each(0..puzzles.size)
+  expect model.read_tune(index, layout.of(puzzles[index].original_board())).is_finished()
 }
 
 test "each phrase is dealt once, out of order, and no puzzle opens solved" {

@@ -1,4 +1,7 @@
+import json
 import test_tabs { BrowserTab, css }
+import ./puzzle/catalog { puzzles }
+import ./puzzle/notebook { Notebook }
 
 // The number of percent in one property of an element's style, such as its `left`.
 pub fn percent_of(tab: BrowserTab, selector: Str, property: Str) -> F64 {
@@ -43,4 +46,17 @@ pub fn finish_first_puzzle(tab: BrowserTab) {
 pub fn open_puzzle(tab: BrowserTab, name: Str) {
   tab.click(css(".masthead button:first-of-type"))
   tab.click(css(".puzzle-card strong", text: name))
+}
+
+// Opens a puzzle with its tiles in a layout, as if they had been left that way on an earlier visit.
+pub fn load_board(tab: BrowserTab, index: Int, tiles: Str) {
+  id = puzzles[index].id
+  saved = `{"last_played":"ID","entries":{"ID":{"working":"TILES","tunes":[]}}}`
+  tab.store(:local, "turn-the-tune-over", saved.replace("ID", id).replace("TILES", tiles))
+  tab.reload()
+}
+
+pub fn saved_layout(tab: BrowserTab, index: Int) -> Text {
+  saved = json.try_decode<Notebook>(tab.stored(:local, "turn-the-tune-over") else "")
+  saved?.entries.get(puzzles[index].id)?.working else panic("that puzzle has no saved board")
 }

@@ -1,5 +1,5 @@
-import test_tabs { BrowserTab, css, open_tab }
-import ../helpers { click_all, open_puzzle, percent_of }
+import test_tabs { BrowserTab, css, open_tab, wait }
+import ../helpers { click_all, load_board, open_puzzle, percent_of }
 
 with test_tabs
 
@@ -77,6 +77,30 @@ test "a waltz that ends away from home is told so, at its last beat" {
     == ["A clash at bar 6, beat 1", "A loose end at bar 6, beat 3"]
   expect tab.is_visible("The last note misses the houses, which breaks rule 3, “End at home”.")
   expect tab.texts(css(".mark")) == ["2", "3"] and tab.count(css(".house.lit")) == 0
+
+  // The mark for rule 3 is on that d, in the last tick of 36 and the eighth row of twelve.
+  expect (percent_of(tab, ".mark + .mark", "left") - 98.61).abs() < 0.01
+  expect percent_of(tab, ".mark + .mark", "top") == 62.5
   tab.click("Lower")
   expect summary(tab) == "14 beats to fill" and tab.count(css(".house.lit")) == 1
+}
+
+test "a board that's wrong everywhere has every complaint named, and the last can be scrolled to" {
+  // This is Pony Ride as bagg DCbb fCDb ffgg AAAA BcdB fgab agff, above a bass of c A c A c f G c.
+  tab = open_tab("/")
+  load_board(tab, 4, "1mg-1ah-3ib-1gg-1cg")
+  expect summary(tab) == "13 things to mend"
+  expect tab.texts(css(".complaint strong")) == [
+    "A clash at bar 1, beat 1", "A leap at bar 2, beat 1", "A clash at bar 2, beat 1",
+    "A clash at bar 3, beat 1", "A leap at bar 4, beat 1", "A clash at bar 4, beat 1",
+    "A leap at bar 5, beat 1", "A clash at bar 5, beat 1", "A clash at bar 6, beat 1",
+    "A leap at bar 7, beat 1", "A clash at bar 7, beat 1", "A clash at bar 8, beat 1",
+    "A loose end at bar 8, beat 2",
+  ]
+
+  tab.scroll_by(css(".complaints"), 0.0, 5000.0)
+  wait(1s)
+  list = tab.bounding_box(css(".complaints"))
+  last = tab.bounding_box(css(".complaints li:last-child"))
+  expect list.y <= last.y and last.y + last.height <= list.y + list.height + 1.0
 }

@@ -1,0 +1,151 @@
+// Reads the whole page back, in every puzzle, and compares it with the model. Places are measured
+// in the browser's own layout, so the style sheets are checked too.
+import test_tabs { BrowserTab, css, open_tab, wait }
+import ../helpers { load_board, saved_layout }
+import ../model { Tune }
+import ../puzzle/catalog { puzzles }
+import ../puzzle/helpers as boards
+import ../puzzle/layout
+
+with test_tabs
+
+// The middle of each match, in ticks from the left edge and as a pitch, to the nearest half.
+fn middles(tab: BrowserTab, tune: Tune, selector: Str) -> List<(F64, F64)> {
+  if tab.count(css(selector)) == 0 { return [] }
+  sky = tab.bounding_box(css("#sky"))
+  tab.bounding_boxes(css(selector)).map(box => {
+    ticks = (box.x + box.width / 2.0 - sky.x) / sky.width * F64(tune.cells.size)
+    pitch = 8.5 - (box.y + box.height / 2.0 - sky.y) / sky.height * 12.0
+    ((ticks * 2.0).round() / 2.0, (pitch * 2.0).round() / 2.0)
+  })
+}
+
+fn middle_of(tick: Int, pitch: Int) -> (F64, F64) { (F64(tick) + 0.5, F64(pitch)) }
+
+fn expect_rules(tab: BrowserTab, tune: Tune) {
+  steps = if tune.terms.join == 1 { "1 step" } else { "2 steps" }
+  strong = if tune.terms.bar == 4 { "beats 1 and 3" } else { "beat 1" }
+  var stated: List<Text> = [
+    "Smooth joins",
+    "Where two tiles meet, the tune moves {steps} at most.",
+    "Strong beats agree",
+    "On {strong} of each bar, the tune passes through a ring. Those are the notes that suit the bass.",
+  ]
+  if tune.terms.ends_at_home {
+    stated += ["End at home", "The last note is level with a house."]
+  }
+
+  expect tab.texts(css(".rules strong, .rules small")) == stated
+  expect tab.texts(css(".rules .number-badge")) == List.filled_by(stated.size / 2, i => "{i + 1}")
+}
+
+// These are what a player goes by to find the beat that a complaint names.
+fn expect_bars(tab: BrowserTab, tune: Tune) {
+  (bar, beats) = (tune.terms.bar, tune.cells.size / 2)
+  expect tab.texts(css(".bars li")) == List.filled_by(beats / bar, i => "Bar {i + 1}")
+  expect middles(tab, tune, ".bar-line").map(it => it.0)
+    == List.filled_by(beats / bar - 1, i => F64(2 * bar * (i + 1)))
+  expect tab.texts(css(".beat")) == List.filled_by(beats, beat => "{beat % bar + 1}")
+  expect middles(tab, tune, ".beat.strong").map(it => it.0)
+    == tune.strong_beats().map(beat => F64(2 * beat + 1))
+}
+
+fn expect_notes(tab: BrowserTab, tune: Tune) {
+  var notes = List<(F64, F64)>()
+  for tick, cell in tune.cells {
+    sounding = cell else continue
+
+    // Each tick that a note is held for moves its middle along by a half.
+    if sounding.is_struck {
+      notes.push(middle_of(tick, sounding.pitch))
+    } else {
+      notes[notes.size - 1].0 += 0.5
+    }
+  }
+
+  expect middles(tab, tune, ".laid .note").sorted_by(it => it.0.floor().to_int_clamped(0, 99))
+    == notes
+}
+
+fn expect_rings_and_houses(tab: BrowserTab, tune: Tune) {
+  var rings = List<(F64, F64)>(), lit = List<(F64, F64)>()
+  for i, beat in tune.strong_beats() {
+    for pitch in model.chord_on(tune.bass[i]) {
+      rings.push(middle_of(2 * beat, pitch))
+      if tune.cells[2 * beat]?.pitch == pitch { lit.push(middle_of(2 * beat, pitch)) }
+    }
+  }
+
+  expect middles(tab, tune, ".ring") == rings
+  expect middles(tab, tune, ".ring.lit") == lit
+  houses: List<Int> = if tune.terms.ends_at_home { [0, 7] } else { [] }
+  last = tune.cells[tune.cells.size - 1]?.pitch
+  expect middles(tab, tune, ".house").map(it => it.1) == houses.map(pitch => F64(pitch))
+  expect middles(tab, tune, ".house.lit").map(it => it.1)
+    == houses.filter(pitch => last == pitch).map(pitch => F64(pitch))
+}
+
+fn expect_complaints(tab: BrowserTab, tune: Tune) {
+  faults = tune.faults()
+  numbers = faults.map(fault => "{fault.rule}")
+  expect tab.texts(css(".complaint strong")) == faults.map(fault => fault.heading)
+  expect tab.texts(css(".complaint small")) == faults.map(fault => fault.detail)
+  expect tab.texts(css(".complaint .number-badge")) == numbers
+  expect tab.texts(css(".rules .broken")) == Set.of(numbers).keys().sorted()
+  expect tab.texts(css(".mark")) == numbers
+  expect middles(tab, tune, ".mark") == faults.map(fault => (fault.ticks, fault.pitch))
+  expect middles(tab, tune, ".leap")
+    == faults.filter(fault => fault.rule == 1).map(fault => (fault.ticks, fault.pitch))
+}
+
+fn expect_verdict(tab: BrowserTab, tune: Tune) {
+  (empty, faults) = (tune.empty_beats(), tune.faults().size)
+  var parts = List<Text>()
+  if empty > 0 { parts.push("{empty.with_noun("beat", "beats")} to fill") }
+  if faults > 0 { parts.push("{faults.with_noun("thing", "things")} to mend") }
+  if tune.is_finished() { parts.push("That’s a tune!") }
+  expect tab.texts(css(".summary")) == [parts.join(", ")]
+  expect (tab.count(css(".dawn")) == 1) == tune.is_finished()
+  expect tab.is_visible("Copy link") == tune.is_finished()
+}
+
+fn expect_board(tab: BrowserTab, tune: Tune) {
+  // Tiles take a moment to slide and turn over.
+  wait(400ms)
+  expect_notes(tab, tune)
+  expect_rings_and_houses(tab, tune)
+  expect_complaints(tab, tune)
+  expect_verdict(tab, tune)
+}
+
+test "each puzzle states its rules, and shows every complaint about a jumble of its tiles" {
+  set_time_limit(120s)
+  index = each(0..puzzles.size)
+  tab = open_tab("/")
+  for seed in 0..3 {
+    tiles = layout.of(boards.jumbled(puzzles[index], u64(3 * index + seed), gaps: seed))
+    load_board(tab, index, tiles)
+    expect_board(tab, model.read_tune(index, tiles))
+  }
+
+  tune = model.read_tune(index, saved_layout(tab, index))
+  expect tab.texts(css("h2")) == [tune.terms.name]
+  expect_rules(tab, tune)
+  expect_bars(tab, tune)
+}
+
+test "the page keeps up with each move, and with the hints that then finish the tune" {
+  set_time_limit(120s)
+  index = each(4, 5, 8)  // These have bars of two, four and three.
+  tab = open_tab("/")
+  load_board(tab, index, layout.of(boards.jumbled(puzzles[index], 1)))
+  tab.click("Mute")
+  for key in [
+    "b", "u", "up", "right", "left", "backspace", "l", "control+z", "h", "h", "h", "h", "h",
+  ] {
+    tab.press(key)
+    expect_board(tab, model.read_tune(index, saved_layout(tab, index)))
+  }
+
+  expect tab.is_visible("That’s a tune!")
+}

@@ -143,3 +143,29 @@ pub fn Tune.faults(self) -> List<Fault> {
 pub fn Tune.empty_beats(self) -> Int { @cells.count(cell => cell is none) / 2 }
 
 pub fn Tune.is_finished(self) -> Bool { @empty_beats() == 0 and @faults().is_empty() }
+
+// Walks up or down the scale from the home note, a step at a time.
+pub fn Terms.midi_number(self, pitch: Int) -> Int {
+  semitones = if @is_minor { [2, 1, 2, 2, 1, 2, 2] } else { [2, 2, 1, 2, 2, 2, 1] }
+  var number = @home
+  for step in 0..pitch { number += semitones[step % 7] }
+  for step in pitch..0 { number -= semitones[step.floor_mod(7)] }
+  number
+}
+
+// The melody's notes, each as its first tick, its MIDI number and its length in ticks.
+pub fn Tune.notes(self) -> List<(Int, Int, Int)> {
+  var notes = List<(Int, Int, Int)>()
+  for tick, cell in @cells {
+    sounding = cell else continue
+    if sounding.is_struck { notes.push((tick, @terms.midi_number(sounding.pitch), 0)) }
+    notes[notes.size - 1].2 += 1
+  }
+
+  notes
+}
+
+// The bass note of the latest strong beat.
+pub fn Tune.bass_under(self, beat: Int) -> Int {
+  @bass[@strong_beats().count(strong => strong <= beat) - 1]
+}

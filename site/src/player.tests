@@ -1,5 +1,9 @@
 import test_tabs { css, open_tab, wait }
-import ./helpers { click_all, finish_first_puzzle, percent_of }
+import ./helpers { click_all, finish_first_puzzle, load_board, percent_of }
+import ./model { Tune }
+import ./puzzle/catalog { puzzles }
+import ./puzzle/helpers as boards
+import ./puzzle/layout
 import ./sound/score { Instrument, Tone }
 
 type QuietSpeaker {}
@@ -127,4 +131,80 @@ test "a tune from a link is played as it was made, and falls silent when it's pu
   click_all(tab, ["Listen", "Make my own"])
   wait(whole_tune)
   expect notes(:lead).size == 16
+}
+
+// What an instrument has played, each as its first tick, its MIDI number and its length in ticks.
+fn part(tune: Tune, instrument: Instrument) -> List<(Int, Int, Int)> {
+  played = tones(instrument)
+  numbers = notes(instrument)
+  List.filled_by(played.size, i => {
+    (ticks_in(tune, played[i].start), numbers[i], ticks_in(tune, played[i].length))
+  })
+}
+
+fn ticks_in(tune: Tune, seconds: F64) -> Int {
+  ticks = seconds * F64(tune.terms.tempo) / 30.0
+  expect (ticks - ticks.round()).abs() < 0.01
+  ticks.round().to_int_clamped(0, 999)
+}
+
+// This stops half a tick short of the end, before the tune can go round again.
+fn listen_to(tune: Tune) { wait(15s * (2 * tune.cells.size - 1) / tune.terms.tempo) }
+
+test "each puzzle plays what's on the board in its own key and tempo, over its own bass line" {
+  index = each(0..puzzles.size)
+  tiles = layout.of(boards.jumbled(puzzles[index], u64(index), gaps: 1))
+  tune = model.read_tune(index, tiles)
+  tab = open_tab("/")
+  load_board(tab, index, tiles)
+  tab.click("Play")
+  listen_to(tune)
+  expect part(tune, :lead) == tune.notes()
+  expect part(tune, :bass) == List.filled_by(tune.cells.size / 2, at => {
+    (2 * at, tune.terms.midi_number(tune.bass_under(at)) - 24, 2)
+  })
+
+  // The beats that are stressed are the ones that rule 2 is about.
+  stressed = tones(:bass).filter(tone => tone.is_accented)
+  expect stressed.map(tone => ticks_in(tune, tone.start) / 2) == tune.strong_beats()
+  expect notes(:harp) == []
+}
+
+test "each puzzle's band plays the chords of its own key" {
+  index = each(0..puzzles.size)
+  tiles = layout.of(puzzles[index].original_board())
+  tune = model.read_tune(index, tiles)
+  tab = open_tab("/")
+  load_board(tab, index, tiles)
+  tab.click("Play")
+  listen_to(tune)
+  expect part(tune, :lead) == tune.notes()
+  for instrument in [Instrument.bass, Instrument.harp, Instrument.strings] {
+    expect not notes(instrument).is_empty()
+    for (tick, number, _) in part(tune, instrument) {
+      chord = model.chord_on(tune.bass_under(tick / 2))
+      expect chord.any(pitch => (tune.terms.midi_number(pitch) - number) % 12 == 0)
+    }
+  }
+}
+
+test "Scarborough Fair is heard in D minor" {
+  tab = open_tab("/")
+  load_board(tab, 6, layout.of(puzzles[6].original_board()))
+  tab.click("Play")
+  wait(10s)
+  expect notes(:lead) == [74, 74, 72, 69, 69, 67, 65, 64, 60, 62, 69, 67, 65, 64, 62, 60, 62]
+}
+
+test "the count and the bass note that are lit keep time in a waltz" {
+  tab = open_tab("/")
+  load_board(tab, 8, "0-0-0-0-0")
+  tab.click("Play")
+
+  // A beat lasts 600 ms, so this is the second beat of the third bar.
+  wait(600ms * 7 + 100ms)
+  expect tab.texts(css(".beat.now")) == ["2"] and tab.count(css(".beat.now:nth-child(8)")) == 1
+  expect tab.count(css(".bass-note.now")) == 1
+    and tab.count(css(".bass-note.now:nth-child(3)")) == 1
+  expect (percent_of(tab, ".playhead", "left") - 38.89).abs() < 0.01
 }

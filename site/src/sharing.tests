@@ -1,6 +1,7 @@
 import math { tau }
 import test_tabs { becomes_true, css, open_tab }
-import ./helpers { finish_first_puzzle, open_puzzle }
+import ./helpers { finish_first_puzzle, load_board, open_puzzle }
+import ./model
 
 with test_tabs
 
@@ -79,4 +80,30 @@ test "the saved sound has the tune standing out above the band, and doesn't dist
   })
 
   expect loudest == [71, 71, 72, 74, 74, 72, 71, 69, 67, 67, 69, 71, 69, 69, 67]
+}
+
+test "a waltz of flipped tiles is saved as it was made, in its own minor key and tempo, both times round" {
+  set_time_limit(120s)
+  tiles = "3ad-3tk-1kj-2pj-1hk-1dh"
+  tune = model.read_tune(6, tiles)
+  tab = open_tab("/")
+  load_board(tab, 6, tiles)
+  tab.click("Save sound")
+  expect becomes_true(60s, () => tab.downloads().size == 1)
+  expect tab.downloads()[0].name == "herb-garden.wav"
+
+  // It's twice through 24 beats at 132 to the minute, and then a second and a half.
+  samples = samples_of(tab.downloads()[0].body)
+  expect (F64(samples.size) / 44100.0 - 23.32).abs() < 0.01
+
+  // This listens to the start of each note for the loudest of those that the sky can hold.
+  notes = List.filled_by(20, i => 57 + i)
+  for round in 0..2 {
+    loudest = tune.notes().map(((tick, _, _)) => {
+      start = (48 * round + tick) * 44100 * 30 / 132
+      notes.max_by(note => strength(samples[start + 2000..start + 6000], note)) else 0
+    })
+
+    expect loudest == tune.notes().map(note => note.1)
+  }
 }

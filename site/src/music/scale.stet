@@ -38,6 +38,17 @@ pub fn MusicalKey.midi_number(self, pitch: Int) -> Int {
   @home + 12 * octaves + semitones_above_home(@mode, pitch.floor_mod(steps_per_octave))
 }
 
+// A key starts on its home note and climbs by whole tones, but for the two semitones that make it
+// major or minor.
+pub proof fn a_key_has_its_own_scale(musical_key: MusicalKey, pitch: Int) {
+  require 0 <= musical_key.home <= 127 and -100 <= pitch <= 100
+  spec step = pitch.floor_mod(7)
+  spec is_semitone = if musical_key.mode == :major { step is 2 | 6 } else { step is 1 | 4 }
+  claim musical_key.midi_number(0) == musical_key.home
+  claim musical_key.midi_number(pitch + 1) - musical_key.midi_number(pitch)
+    == if is_semitone { 1 } else { 2 }
+}
+
 // The A above middle C is number 69, and is tuned to 440 Hz.
 pub fn MusicalKey.hertz(self, pitch: Int) -> F64 {
   440.0 * (F64(@midi_number(pitch) - 69) / 12.0).exp2()

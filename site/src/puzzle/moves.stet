@@ -1,9 +1,15 @@
 // What the player's gestures do to the board.
 import ../music/scale { highest_pitch, lowest_pitch }
 import ../music/tile { ticks_per_beat }
-import ./board { Board, Piece, Spot }
+import ./board { Board, Piece, Spot, fits }
 
 pub type Direction = earlier | later
+
+// Only a flip may change a tile's notes, and nothing may add a tile or lose one.
+spec fn has_same_tiles(board: Board, before: Board) -> Bool {
+  board.pieces.size == before.pieces.size
+    and every i, was in before.pieces { board.pieces[i].tile == was.tile }
+}
 
 // The beats on which a tile could start in a full board, in order. They're the lengths that some of
 // the other tiles add up to, so snapping to them never rules out a finished tune.
@@ -28,6 +34,13 @@ pub fn snap(board: Board, index: Int, beat: F64, floor: Int) -> Spot {
 
 // The other pieces that a tile would land on, if it started on a beat.
 fn in_the_way(board: Board, index: Int, beat: Int) -> List<Int> {
+  require 0 <= index < board.pieces.size
+  spec landing = Piece { tile: board.pieces[index].tile, spot: Spot { beat, floor: 0 } }
+  claim every other in result { 0 <= other < board.pieces.size }
+  claim every other, piece in board.pieces {
+    result.has(other) == (other != index and piece.overlaps(landing))
+  }
+
   landed = Piece { tile: board.pieces[index].tile, spot: Spot { beat, floor: 0 } }
   var found = List<Int>()
   for other, piece in board.pieces {
@@ -40,10 +53,28 @@ fn in_the_way(board: Board, index: Int, beat: Int) -> List<Int> {
 // Moves a tile to a spot. If it was already on the board, the tiles that it lands on take the room
 // that it left, if they fit there. Otherwise they go to the tray.
 pub fn move_to(edit board: Board, index: Int, spot: Spot) {
+  require 0 <= index < board.pieces.size
+  spec moved = Piece { tile: old board.pieces[index].tile, spot }
+  claim has_same_tiles(board, old board)
+  claim if fits(moved.tile, spot, board.beats) {
+    board.pieces[index] == moved
+  } else {
+    board == old board
+  }
+
+  claim every i, was in old board.pieces {
+    i == index or was.overlaps(moved) or board.pieces[i] == was
+  }
+
   before = copy board
   if not board.lay(index, spot) { return }
   vacated = before.pieces[index].spot else return
   for other in in_the_way(before, index, spot.beat) {
+    invariant has_same_tiles(board, before) and board.pieces[index] == moved
+    invariant every i, was in before.pieces {
+      i == index or was.overlaps(moved) or board.pieces[i] == was
+    }
+
     last_start = board.beats - board.pieces[other].tile.beats
     room = List.filled_by(last_start + 1, beat => beat).filter(beat => {
       in_the_way(board, other, beat).is_empty() and in_the_way(before, other, beat).has(index)
@@ -56,12 +87,28 @@ pub fn move_to(edit board: Board, index: Int, spot: Spot) {
 
 // Moves a laid tile up or down the scale. At the top or the bottom it stays where it is.
 pub fn slide(edit board: Board, index: Int, steps: Int) {
+  require 0 <= index < board.pieces.size
+  claim has_same_tiles(board, old board)
+  claim every i, was in old board.pieces {
+    if i == index and was.spot is some(from) and -3 <= from.floor + steps <= 8 - was.tile.height {
+      board.pieces[i].spot == Spot { ..from, floor: from.floor + steps }
+    } else {
+      board.pieces[i] == was
+    }
+  }
+
   spot = board.pieces[index].spot else return
   board.lay(index, Spot { ..spot, floor: spot.floor + steps })
 }
 
-// Moves a laid tile to its next useful start, or changes places with the tile that's in the way.
+// Moves a laid tile to its next useful start, or if that's taken, changes places with its neighbor.
 pub fn shift(edit board: Board, index: Int, direction: Direction) {
+  require 0 <= index < board.pieces.size
+  claim has_same_tiles(board, old board)
+
+  // No tile is knocked off the board, and each keeps its height.
+  claim every i, was in old board.pieces { board.pieces[i].spot?.floor == was.spot?.floor }
+
   spot = board.pieces[index].spot else return
   starts = useful_starts(board, index)
   next = match direction {
@@ -70,15 +117,25 @@ pub fn shift(edit board: Board, index: Int, direction: Direction) {
   }
 
   beat = next else return
-  blockers = in_the_way(board, index, beat)
-  if blockers.min_by(other => (start_of(board, other) - spot.beat).abs()) is some(neighbor) {
-    match direction {
-      :earlier => exchange(edit board, neighbor, index)
-      :later => exchange(edit board, index, neighbor)
-    }
-  } else {
+  if in_the_way(board, index, beat).is_empty() {
     board.lay(index, Spot { ..spot, beat })
+    return
   }
+
+  neighbor = nearest_laid(board, spot.beat, direction) else panic("a tile is in the way")
+  match direction {
+    :earlier => exchange(edit board, neighbor, index)
+    :later => exchange(edit board, index, neighbor)
+  }
+}
+
+// Of the tiles that start before a beat or after it, the one that starts nearest to it.
+fn nearest_laid(board: Board, beat: Int, direction: Direction) -> Int? {
+  toward = if direction == :later { 1 } else { -1 }
+  indexes = List.filled_by(board.pieces.size, i => i)
+  beyond =
+    indexes.filter(i => board.pieces[i].spot is some(spot) and (spot.beat - beat) * toward > 0)
+  beyond.min_by(i => (start_of(board, i) - beat).abs())
 }
 
 fn spot_of(board: Board, index: Int) -> Spot {
@@ -89,6 +146,17 @@ fn start_of(board: Board, index: Int) -> Int { spot_of(board, index).beat }
 
 // Two neighbors change places, within the stretch that they span.
 fn exchange(edit board: Board, left: Int, right: Int) {
+  proved require 0 <= left < board.pieces.size and 0 <= right < board.pieces.size
+  proved require board.pieces[left].spot is some(first)
+    and board.pieces[right].spot is some(second)
+    and first.beat < second.beat
+    and every piece in board.pieces {
+      if piece.spot is some(spot) { not (first.beat < spot.beat < second.beat) }
+    }
+
+  claim has_same_tiles(board, old board)
+  claim every i, was in old board.pieces { board.pieces[i].spot?.floor == was.spot?.floor }
+
   (left_spot, right_spot) = (spot_of(board, left), spot_of(board, right))
   end = right_spot.beat + board.pieces[right].tile.beats
   board.lay(right, Spot { ..right_spot, beat: left_spot.beat })
@@ -98,6 +166,8 @@ fn exchange(edit board: Board, left: Int, right: Int) {
 // Lays a tile from the tray in the first gap that it fits, or else where it displaces the fewest.
 // It carries on from the note before it, if there is one.
 pub fn lay_down(edit board: Board, index: Int) {
+  claim has_same_tiles(board, old board)
+
   roomiest = useful_starts(board, index).min_by(start => in_the_way(board, index, start).size)
   beat = roomiest else panic("any tile can start the tune")
   first_pitch = board.pitch_at(beat * ticks_per_beat - 1) else 2

@@ -72,3 +72,11 @@ test "tiles that are laid down in turn fill the board, each carrying on from the
   expect starts(board) == [8, 0, 3]
   expect board.melody().map(note => note.pitch) == [2, 3, 4, 4, 3, 2, 1, 0, 0, 1]
 }
+
+test "shifting past a gap changes places with the nearest tile, and doesn't land on it" {
+  // The third tile's next useful start is beat 5, which is beyond its neighbor.
+  var board = tray_of(["c-d-e-", "c-d-", "c-", "c-d-e-f-g-f-e-d-"])
+  for index, beat in [3, 6, 8] { board.lay(index, Spot { beat, floor: 0 }) }
+  shift(edit board, 2, :earlier)
+  expect starts(board) == [3, 7, 6, -1]
+}

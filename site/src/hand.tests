@@ -1,5 +1,7 @@
 import test_tabs { BrowserTab, css, open_blank_tab, open_tab, wait }
-import ./helpers { amber, click_all, crest, drawn_at, lime, open_puzzle, teal, violet }
+import ./helpers {
+  amber, click_all, crest, drawn_at, lime, load_board, open_puzzle, saved_layout, teal, violet,
+}
 
 with test_tabs
 
@@ -155,4 +157,21 @@ test "a press on a tile is forgotten if another puzzle is opened before it moves
   point_at_sky(tab, 2.0, 2.0)
   tab.pointer_up()
   expect tab.is_visible("Puzzle 4 of 12") and tab.count(css(".laid")) == 0
+}
+
+test "uneven tiles can be dragged to their beats and heights on a longer board" {
+  tab = open_tab("/")
+  load_board(tab, 6, "3-3-1-2-1-1")
+
+  // Each of these is the middle of a tile, in a waltz of 24 beats.
+  for (color, beat, pitch) in [
+    ("Teal", 21.5, 7.5), ("Amber", 1.5, 2.0), ("Lime", 17.0, 7.0), ("Pink", 5.0, 5.5),
+    ("Violet", 12.5, 6.5), ("Blue", 8.5, 7.5),
+  ] {
+    carry(tab, "{color} tile", beat * 16.0 / 24.0, pitch)
+    tab.pointer_up()
+    wait(1s)
+  }
+
+  expect saved_layout(tab, 6) == "3ad-3tk-1kj-2pj-1hk-1dh" and tab.is_visible("That’s a tune!")
 }

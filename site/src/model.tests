@@ -1,9 +1,9 @@
-// A slow, plain version of the game, written from README.md. It shares no code with the real one, and
-// takes only each puzzle's written notes from the catalog.
+// A slow, plain version of the game, written from README.md. It shares no code with the real one,
+// and takes only each puzzle's written notes from the catalog.
 import ./puzzle/catalog { puzzles }
 
-// How a puzzle is meant to be judged and played. `bar` is in beats, `join` is in steps, and `home` is a
-// MIDI number.
+// How a puzzle is meant to be judged and played. `bar` is in beats, `join` is in steps, and `home`
+// is a MIDI number.
 pub data Terms {
   name: Text,
   bar: Int,
@@ -41,7 +41,9 @@ pub data Cell { tile: Int, pitch: Int, is_struck: Bool }
 // `cells` has two ticks for each beat, and `bass` has a pitch for each strong beat.
 pub data Tune { terms: Terms, bass: List<Int>, cells: List<Cell?> }
 
-fn pitch_of(letter: u8) -> Int { ("GABcdefgabCD".bytes.find(letter) else panic("not a note")) - 3 }
+fn pitch_of(letter: u8) -> Int {
+  ("GABcdefgabCD".bytes.find(letter) else panic("not a note")) - 3
+}
 
 // A phrase's pitches and lengths, after the flips that a layout's digit stands for.
 fn flipped_notes(phrase: Str, digit: u8) -> List<(Int, Int)> {
@@ -76,7 +78,8 @@ pub fn read_tune(index: Int, layout: Str) -> Tune {
 }
 
 pub fn Tune.strong_beats(self) -> List<Int> {
-  List.filled_by(@cells.size / 2, beat => beat)
+  List
+    .filled_by(@cells.size / 2, beat => beat)
     .filter(beat => beat % @terms.bar == 0 or (@terms.bar == 4 and beat % 4 == 2))
 }
 
@@ -125,7 +128,10 @@ pub fn Tune.faults(self) -> List<Fault> {
     }
 
     is_last = 2 * beat + 2 == @cells.size
-    if @terms.ends_at_home and is_last and @cells[2 * beat + 1] is some(last) and last.pitch is not 0 | 7 {
+    if @terms.ends_at_home
+        and is_last
+        and @cells[2 * beat + 1] is some(last)
+        and last.pitch is not 0 | 7 {
       found.push(Fault {
         beat,
         rule: 3,

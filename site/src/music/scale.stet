@@ -42,6 +42,7 @@ pub fn MusicalKey.midi_number(self, pitch: Int) -> Int {
 // major or minor.
 pub proof fn a_key_has_its_own_scale(musical_key: MusicalKey, pitch: Int) {
   require 0 <= musical_key.home <= 127 and -100 <= pitch <= 100
+
   spec step = pitch.floor_mod(7)
   spec is_semitone = if musical_key.mode == :major { step is 2 | 6 } else { step is 1 | 4 }
   claim musical_key.midi_number(0) == musical_key.home

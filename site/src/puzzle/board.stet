@@ -114,6 +114,12 @@ pub proof fn flipping_twice_restores_the_board(board: Board, index: Int, flip: F
   claim after_flip(after_flip(board, index, flip), index, flip) == board
 }
 
+pub spec fn Board.is_full(self) -> Bool {
+  every beat in 0..@beats {
+    any piece in @pieces { piece.covers(beat) }
+  }
+}
+
 // The index of the piece that's laid over a beat.
 pub fn Board.piece_at(self, beat: Int) -> Int? {
   claim every i, piece in @pieces { piece.covers(beat) == (result == i) }

@@ -3,6 +3,8 @@ import ../music/scale { highest_pitch, lowest_pitch }
 import ../music/tile { ticks_per_beat }
 import ./board { Board, Piece, Spot, fits }
 
+part proofs/moves
+
 pub type Direction = earlier | later
 
 // Only a flip may change a tile's notes, and nothing may add a tile or lose one.
@@ -14,17 +16,69 @@ spec fn has_same_tiles(board: Board, before: Board) -> Bool {
 // The beats on which a tile could start in a full board, in order. They're the lengths that some of
 // the other tiles add up to, so snapping to them never rules out a finished tune.
 pub fn useful_starts(board: Board, index: Int) -> List<Int> {
+  require 0 <= index < board.pieces.size
+
+  // However these tiles are flipped and laid to fill the bars, this one starts on one of these
+  // beats.
+  claim every goal: Board {
+    if goal.is_full() and has_same_lengths(goal, board) {
+      goal.pieces[index].spot is some(spot) and result.has(spot.beat)
+    }
+  }
+
+  claim every start in result { 0 <= start <= board.beats - board.pieces[index].tile.beats }
+
   var totals = Set.of([0])
   for other, piece in board.pieces {
+    invariant every total in totals {
+      0
+        <= total
+        <= board.pieces[..other].sum(laid => laid.tile.beats)
+          - (if other > index { board.pieces[index].tile.beats } else { 0 })
+    }
+
+    invariant every goal: Board {
+      if has_same_lengths(goal, board) and goal.pieces[index].spot is some(spot) {
+        totals.has(goal.pieces[..other].sum(laid => length_before(laid, spot.beat)))
+      }
+    }
+
     if other == index { continue }
-    for total in totals.keys() { totals.add(total + piece.tile.beats) }
+    spec known = totals.keys()
+    for at, total in totals.keys() {
+      invariant every sum in known { totals.has(sum) }
+      invariant every sum in known[..at] { totals.has(sum + piece.tile.beats) }
+
+      totals.add(total + piece.tile.beats)
+    }
+  }
+
+  prove every goal: Board {
+    if goal.is_full() and has_same_lengths(goal, board) {
+      goal.pieces[index].spot is some(spot)
+        and goal.pieces.sum(laid => length_before(laid, spot.beat)) == spot.beat
+    }
+  } by {
+    earlier_tiles_add_up(goal, index)
   }
 
   totals.keys().sorted()
 }
 
+spec fn has_same_lengths(goal: Board, board: Board) -> Bool {
+  goal.pieces.size == board.pieces.size
+    and every i, piece in board.pieces { goal.pieces[i].tile.beats == piece.tile.beats }
+}
+
 // The spot that a tile snaps to, when it's held at a beat and a floor that may be off the board.
 pub fn snap(board: Board, index: Int, beat: F64, floor: Int) -> Spot {
+  require 0 <= index < board.pieces.size
+  spec held = board.pieces[index].tile
+
+  // A drop is never refused, and every height that fits can be had.
+  claim fits(held, result, board.beats)
+  claim if fits(held, Spot { ..result, floor }, board.beats) { result.floor == floor }
+
   nearest = useful_starts(board, index).min_by(start => (F64(start) - beat).abs())
   Spot {
     beat: nearest else panic("any tile can start the tune"),
@@ -166,7 +220,8 @@ fn exchange(edit board: Board, left: Int, right: Int) {
 // Lays a tile from the tray in the first gap that it fits, or else where it displaces the fewest.
 // It carries on from the note before it, if there is one.
 pub fn lay_down(edit board: Board, index: Int) {
-  claim has_same_tiles(board, old board)
+  require 0 <= index < board.pieces.size
+  claim has_same_tiles(board, old board) and board.pieces[index].spot is not none
 
   roomiest = useful_starts(board, index).min_by(start => in_the_way(board, index, start).size)
   beat = roomiest else panic("any tile can start the tune")

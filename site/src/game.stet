@@ -5,6 +5,7 @@ import ./music/tile { Flip }
 import ./puzzle/board { Board, Piece, Spot }
 import ./puzzle/catalog
 import ./puzzle/hints { Hint }
+import ./puzzle/layout
 import ./puzzle/moves { Direction }
 import ./puzzle/notebook { Notebook }
 import ./puzzle/rules
@@ -34,6 +35,9 @@ pub live rulebook = @puzzle.rulebook()
 pub live complaints = rules.complaints(@rulebook, @board)
 pub live is_accepted = rules.is_accepted(@rulebook, @board)
 pub live selected_piece: Piece = @board.pieces[@selected]
+
+// Whatever the player does, the board holds this puzzle's tiles, and would come back from a save.
+tested claim layout.read_board(@puzzle, layout.of(@settled)) == @settled
 
 fn with_drag(take shown: Board, index: Int, drag: Drag?) -> Board {
   match drag {

@@ -1,5 +1,7 @@
 import test_tabs { css, open_blank_tab, open_tab, wait }
-import ./helpers { amber, click_all, crest, drawn_at, finish_first_puzzle, open_puzzle }
+import ./helpers {
+  amber, click_all, crest, drawn_at, finish_first_puzzle, open_puzzle, saved_layout,
+}
 
 with test_tabs
 
@@ -63,4 +65,35 @@ test "the game goes on when nothing can be saved" {
   tab.visit("/")
   finish_first_puzzle(tab)
   expect tab.is_visible("That’s a tune!")
+}
+
+test "two tabs that are played by turns pool their tunes, and the board changed last is kept" {
+  (tab, other) = (open_tab("/"), open_tab("/"))
+  for label in ["Backward", "Lime tile", "Backward", "Lay down", "Lower", "Teal tile"] {
+    tab.click(label)
+    other.click(label)
+  }
+
+  tab.click("Upside down")
+  for label in ["Lay down", "Lower"] {
+    tab.click(label)
+    other.click(label)
+  }
+
+  for each_tab in [tab, other] {
+    expect each_tab.is_visible("You’ve made 2 tunes from these tiles")
+  }
+
+  expect tab.has_text(css(".accepted"), "rebuilt the original")
+  expect other.has_text(css(".accepted"), "it’s your own")
+  tab.reload()
+  expect tab.has_text(css(".accepted"), "it’s your own")
+}
+
+test "a board that's reached by Undo or Redo is the one that's saved" {
+  tab = open_tab("/")
+  click_all(tab, ["Higher", "Higher", "Undo", "Undo"])
+  expect saved_layout(tab, 0) == "1ee-2-0af-1"
+  tab.click("Redo")
+  expect saved_layout(tab, 0) == "1ef-2-0af-1"
 }

@@ -49,6 +49,10 @@ task open_link {
 }
 
 fn read_link(id: Str, tiles: Str) -> (Int, Board)? {
+  claim if result is some((index, tune)) {
+    catalog.puzzles[index].id == id and rules.is_accepted(catalog.puzzles[index].rulebook(), tune)
+  }
+
   index = try catalog.find(id)
   tune = try layout.read_board(catalog.puzzles[index], tiles)
   if not rules.is_accepted(catalog.puzzles[index].rulebook(), tune) { return none }

@@ -107,3 +107,47 @@ test "a waltz of flipped tiles is saved as it was made, in its own minor key and
     expect loudest == tune.notes().map(note => note.1)
   }
 }
+
+// People keep links and saves like these. If a puzzle's tiles have to change, give it a new id.
+const sent_links: List<(Str, Str, Str)> = [
+  ("first-light", "3ac-1mh-0ee-0if", "e-d-c-B-d-d-e-f-e-e-f-g-g---ga--"),
+  ("fjord-at-dawn", "3ad-1jd-3de-3gd", "g--fecdgdegeefgfecedcdeg"),
+  ("late-riser", "2ae-0kf-3ef-3gg", "e-g-e-d-e-f-a-f-g-a-g---e-f-g---"),
+  ("night-sky", "3md-0ad-3ef-3id", "c-c-g-g-f---e-e-d---c-c-d-d-c-c-"),
+  ("pony-ride", "3ae-1od-3kg-2ef-1gd", "gfedefgge-f-agffcgaff-f-gabgedcc"),
+  ("moonlit-water", "2ab-1nd-3kb-2fc-1id", "eAc-------B---fece--eceA--ce--dc"),
+  ("herb-garden", "3ad-3tk-1kj-2pj-1hk-1dh", "c-g---g---b-C-C-D-D-b---C-C---b---C-D-C-----D-C-"),
+  ("falling-blocks", "0ae-0md-3kd-0ea-1ib", "g-fed--ec-GAB-AGB-A-cee-e-c-c---"),
+  ("please-stand", "2ag-0oj-3mj-2ei-1jk", "g-f-g--ab-b-a-C--bC-D-C-b-C-b-C-----"),
+  (
+    "the-notebook",
+    "2ad-2hb-0sc-3pd-1kf-2mh-1ed",
+    "g-d-cdefgfa-c-cBA-e-feb-a-gabCC-c-ded-edcBc-----",
+  ),
+  ("evergreen", "3gf-0nd-3jf-2di-1ag", "g-f-g-a-C-bagf--gee---f-e-e--dc-"),
+  ("long-river", "1ah-0ld-1jg-2di-1gk", "g---Caa-aab-CDC-C-bagfe-dcdec---"),
+]
+
+test "a link that has already been sent still holds the same tune" {
+  for index, sent in sent_links {
+    (id, tiles, written) = sent
+    (found, tune) = read_link(id, tiles) else panic("the link to {id} was turned away")
+    heard = tune.melody().map(note => {
+      "GABcdefgabCD"[note.pitch + 3..note.pitch + 4] + "-".repeat(note.length - 1)
+    })
+
+    expect found == index and heard.join("") == written
+    expect model.read_tune(index, tiles).is_finished()
+  }
+}
+
+test "a link to a later puzzle opens that puzzle, and is copied back the same" {
+  (id, tiles, _) = sent_links[9]
+  tab = open_tab("/?puzzle={id}&tiles={tiles}")
+  expect tab.has_text(css("dialog"), "“The Notebook”") and tab.count(css(".postcard path")) == 7
+  tab.click("Make my own")
+  expect tab.is_visible("Puzzle 10 of 12") and tab.count(css(".laid")) == 0
+  load_board(tab, 9, tiles)
+  tab.click("Copy link")
+  expect (tab.copied() else "").ends_with("/?puzzle={id}&tiles={tiles}")
+}

@@ -20,13 +20,40 @@ pub fn Notebook.working_board(self, played: Puzzle) -> Board {
 
 // The finished tunes, oldest first. What's saved can be edited by hand, so each is judged again.
 pub fn Notebook.tunes(self, played: Puzzle) -> List<Board> {
+  claim every tune in result { rules.is_accepted(played.rulebook(), tune) }
+
   entry = @entries.get(played.id) else return []
   boards = entry.tunes.filter_map(text => layout.read_board(played, text))
   boards.filter(tune => rules.is_accepted(played.rulebook(), tune))
 }
 
+spec fn Notebook.written_tunes(self, id: Str) -> [Text] {
+  entry = @entries.get(id) else return []
+  entry.tunes
+}
+
 // Keeps a board to come back to, and adds it to the tunes if it's accepted and sounds new.
 pub fn Notebook.write_down(edit self, played: Puzzle, arranged: Board) {
+  spec earlier = old @written_tunes(played.id)
+  spec was_made = any tune in old @tunes(played) { tune.melody() == arranged.melody() }
+
+  // No finished tune is ever lost, and no other puzzle is touched.
+  claim every id, entry in old @entries {
+    @entries.get(id) is some(kept)
+      and if id == played.id {
+        entry.tunes.all(text => kept.tunes.has(text))
+      } else {
+        kept == entry
+      }
+  }
+
+  claim @written_tunes(played.id)
+    == if rules.is_accepted(played.rulebook(), arranged) and not was_made {
+      earlier + [layout.of(arranged)]
+    } else {
+      earlier
+    }
+
   is_new_tune = rules.is_accepted(played.rulebook(), arranged)
     and not @tunes(played).any(tune => tune.melody() == arranged.melody())
   @last_played = played.id

@@ -1,3 +1,4 @@
+import ./board { Spot }
 import ./catalog { puzzles }
 
 fn with_solved(indexes: [Int]) -> Notebook {
@@ -24,4 +25,16 @@ test "a flip that changes nothing that's heard makes no new tune" {
   same_sound.flip(2, :upside_down)
   notes.write_down(late_riser, same_sound)
   expect notes.tunes(late_riser).size == 1 and notes.working_board(late_riser) == same_sound
+}
+
+test "another ending makes a new tune, and only the original's sound earns the star" {
+  first = puzzles[0]
+  var notes = Notebook {}, own = first.original_board()
+  own.flip(1, :upside_down)
+  own.lay(1, Spot { beat: 12, floor: 1 })
+  notes.write_down(first, own)
+  expect notes.tunes(first) == [own] and notes.standing(first) == :solved
+  notes.write_down(first, first.original_board())
+  expect notes.tunes(first) == [own, first.original_board()]
+  expect notes.standing(first) == :original_found and notes.standing(puzzles[1]) == :unsolved
 }

@@ -237,12 +237,6 @@ proof fn notes_are_apart(pieces: [Piece]) {
   if pieces.last() is some(last) {
     rest = pieces[..pieces.size - 1]
     notes_are_apart(rest)
-    prove notes == rest.flat_map(piece => piece.melody()) + last.melody()
-    prove every piece in rest {
-      every a in piece.melody() {
-        every b in last.melody() { a.is_apart_from(b) }
-      }
-    }
 
     prove every a in rest.flat_map(piece => piece.melody()) {
       every b in last.melody() { a.is_apart_from(b) }

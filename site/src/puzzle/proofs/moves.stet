@@ -26,11 +26,6 @@ proof fn earlier_tiles_add_up(goal: Board, index: Int) {
       laid => length_before(laid, spot.beat),
       laid => covered_before(laid, spot.beat),
     )
-  } else {
-    others = goal.pieces.without(index)
-    sum_without(goal.pieces, index, laid => covered_before(laid, goal.beats))
-    sum_without(goal.pieces, index, laid => laid.tile.beats)
-    sum_le(others, laid => covered_before(laid, goal.beats), laid => laid.tile.beats)
   }
 }
 
@@ -38,15 +33,5 @@ proof fn beats_add_up(goal: Board, beat: Int) {
   require goal.is_full() and 0 <= beat <= goal.beats
   claim goal.pieces.sum(laid => covered_before(laid, beat)) == beat
 
-  if beat > 0 {
-    beats_add_up(goal, beat - 1)
-    if goal.piece_at(beat - 1) is some(at) {
-      sum_differs_at(
-        goal.pieces,
-        at,
-        laid => covered_before(laid, beat),
-        laid => covered_before(laid, beat - 1),
-      )
-    }
-  }
+  if beat > 0 { beats_add_up(goal, beat - 1) }
 }

@@ -85,6 +85,25 @@ fn expect_rings_and_houses(tab: BrowserTab, tune: Tune) {
     == houses.filter(pitch => last == pitch).map(pitch => F64(pitch))
 }
 
+// The glow at a tile's open end covers the pitches that could join it, and no others.
+fn expect_glows(tab: BrowserTab, tune: Tune) {
+  var ends = List<(F64, F64)>()
+  for tick in 1..tune.cells.size {
+    match (tune.cells[tick - 1], tune.cells[tick]) {
+      (some(before), none) => ends.push(middle_of(tick, before.pitch))
+      (none, some(after)) => ends.push(middle_of(tick - 1, after.pitch))
+      else => {}
+    }
+  }
+
+  expect middles(tab, tune, ".reach") == ends
+  if ends.is_empty() { return }
+  row = tab.bounding_box(css("#sky")).height / 12.0
+  for glow in tab.bounding_boxes(css(".reach")) {
+    expect (glow.height / row / 2.0).floor() == F64(tune.terms.join)
+  }
+}
+
 fn expect_complaints(tab: BrowserTab, tune: Tune) {
   faults = tune.faults()
   numbers = faults.map(fault => "{fault.rule}")
@@ -114,6 +133,7 @@ fn expect_board(tab: BrowserTab, tune: Tune) {
   wait(400ms)
   expect_notes(tab, tune)
   expect_rings_and_houses(tab, tune)
+  expect_glows(tab, tune)
   expect_complaints(tab, tune)
   expect_verdict(tab, tune)
 }

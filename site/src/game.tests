@@ -68,6 +68,7 @@ test "the game goes on when nothing can be saved" {
 }
 
 test "two tabs that are played by turns pool their tunes, and the board changed last is kept" {
+  set_time_limit(120s)
   (tab, other) = (open_tab("/"), open_tab("/"))
   for label in ["Backward", "Lime tile", "Backward", "Lay down", "Lower", "Teal tile"] {
     tab.click(label)

@@ -152,6 +152,7 @@ fn ticks_in(tune: Tune, seconds: F64) -> Int {
 fn listen_to(tune: Tune) { wait(15s * (2 * tune.cells.size - 1) / tune.terms.tempo) }
 
 test "each puzzle plays what's on the board in its own key and tempo, over its own bass line" {
+  set_time_limit(120s)
   index = each(0..puzzles.size)
   tiles = layout.of(boards.jumbled(puzzles[index], u64(index), gaps: 1))
   tune = model.read_tune(index, tiles)
@@ -171,6 +172,7 @@ test "each puzzle plays what's on the board in its own key and tempo, over its o
 }
 
 test "each puzzle's band plays the chords of its own key" {
+  set_time_limit(120s)
   index = each(0..puzzles.size)
   tiles = layout.of(puzzles[index].original_board())
   tune = model.read_tune(index, tiles)

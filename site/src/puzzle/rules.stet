@@ -65,6 +65,12 @@ pub fn join_at(board: Board, beat: Int) -> Join? {
 }
 
 fn breaks(rulebook: Rulebook, board: Board, beat: Int, rule: Rule) -> Bool {
+  proved require board.beats == rulebook.beats() and 0 <= beat < board.beats
+  claim result == is_broken(rulebook, board, beat, rule)
+  claim if result {
+    rulebook.rules().has(rule) and any piece in board.pieces { piece.covers(beat) }
+  }
+
   match rule {
     :smooth_joins => join_at(board, beat) is some(join) and join.steps() > rulebook.widest_join
     :strong_beats => {
@@ -80,6 +86,8 @@ fn breaks(rulebook: Rulebook, board: Board, beat: Int, rule: Rule) -> Bool {
 
 // The rules as the page states them. This is kept apart from `breaks`, which it checks.
 spec fn is_broken(rulebook: Rulebook, board: Board, beat: Int, rule: Rule) -> Bool {
+  opaque
+
   require board.beats == rulebook.beats() and 0 <= beat < board.beats
 
   match rule {

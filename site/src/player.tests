@@ -81,6 +81,19 @@ test "a complaint plays the beats around it" {
   expect notes(:lead) == [74, 69, 71] and notes(:bass) == [48, 38, 38]
 }
 
+test "a complaint about a long note plays that note, though it began some beats before" {
+  (index, tiles, heading, lead) = each(
+    (3, "0ef-0-0-0ak", "A leap at bar 2, beat 1", [77, 70, 70].list()),
+    (5, "0ae-0-0-0-0", "A clash at bar 2, beat 1", [71].list()),
+    (8, "0-0oe-0-0-0", "A loose end at bar 6, beat 3", [71].list()),
+  )
+  tab = open_tab("/")
+  load_board(tab, index, tiles)
+  tab.click(css(".complaint strong", text: heading))
+  wait(5s)
+  expect notes(:lead) == lead
+}
+
 test "finishing a tune sets it going with the band, which leaves if the tune is broken" {
   tab = open_tab("/")
   finish_first_puzzle(tab)

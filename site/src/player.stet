@@ -110,7 +110,8 @@ fn sound_tick(program: Program, tick: Int, round: Int, due: Duration) {
 
 fn melody_of(program: Program) -> List<LaidNote> {
   match program {
-    :tune | :excerpt(_, _) => game.board.melody()
+    :tune => game.board.melody()
+    :excerpt(from, _) => score.melody_from(game.board, from * ticks_per_beat)
     :recital(tune) => tune.melody()
     :loose_tile(index) =>
       Piece { ..game.board.pieces[index], spot: Spot { beat: 0, floor: 0 } }.melody()

@@ -27,6 +27,30 @@ pub fn band_for(round: Int) -> Backing {
 // `length` is in ticks. A sound is louder if it's accented.
 pub data Sound { instrument: Instrument, pitch: Int, length: Int, is_accented: Bool = false }
 
+// The notes to play to someone who starts listening at a tick.
+pub fn melody_from(board: Board, first: Int) -> List<LaidNote> {
+  // They hear all that's judged from there on, since none of it began too early to be played.
+  claim every tick: Int {
+    if tick >= first and board.pitch_at(tick) is not none {
+      any note in result { note.tick >= first and note.is_sounding(tick) }
+    }
+  }
+
+  // They hear nothing else.
+  claim every note in result {
+    every tick: Int {
+      if note.is_sounding(tick) { board.pitch_at(tick) == note.pitch }
+    }
+  }
+
+  // The notes that begin later are heard whole, so none is tied or split.
+  claim every note in board.melody() {
+    if note.tick >= first { result.has(note) }
+  }
+
+  board.melody()
+}
+
 // The sounds that begin on a tick.
 pub fn sounds_at(
   rulebook: Rulebook,

@@ -27,7 +27,8 @@ pub fn band_for(round: Int) -> Backing {
 // `length` is in ticks. A sound is louder if it's accented.
 pub data Sound { instrument: Instrument, pitch: Int, length: Int, is_accented: Bool = false }
 
-// The notes to play to someone who starts listening at a tick.
+// The notes to play to someone who starts listening at a tick. One that's being held then is struck
+// afresh, for what's left of it.
 pub fn melody_from(board: Board, first: Int) -> List<LaidNote> {
   // They hear all that's judged from there on, since none of it began too early to be played.
   claim every tick: Int {
@@ -48,7 +49,11 @@ pub fn melody_from(board: Board, first: Int) -> List<LaidNote> {
     if note.tick >= first { result.has(note) }
   }
 
-  board.melody()
+  unfinished = board.melody().filter(note => note.tick + note.length > first)
+  unfinished.map(note => {
+    start = max(note.tick, first)
+    LaidNote { ..note, tick: start, length: note.tick + note.length - start }
+  })
 }
 
 // The sounds that begin on a tick.

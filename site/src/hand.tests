@@ -84,6 +84,32 @@ test "a tile can be flipped in midair, but the board can't be cleared under it" 
   expect crest(tab, lime) == crest(tab, violet) and drawn_at(tab, lime) == (8, 2)
 }
 
+test "a flip in midair earns no tune, and Escape takes it back" {
+  // Flipping the amber tile where it lies would make the original.
+  tab = open_tab("/")
+  load_board(tab, 0, "1ee-0md-0af-0id")
+  tab.hover("Amber tile at bar 2, beat 1")
+  tab.pointer_down()
+  tab.hover("Lime tile")
+  tab.press("b")
+  expect tab.is_visible("4 beats to fill") and tab.count(css(".tune")) == 0
+  tab.press("escape")
+  tab.pointer_up()
+  expect saved_layout(tab, 0) == "1ee-0md-0af-0id" and tab.is_disabled("Undo")
+}
+
+test "a tile that's flipped in midair finishes a tune only when it's dropped, as one step" {
+  tab = open_tab("/")
+  load_board(tab, 0, "1-0md-0af-0id")
+  carry(tab, "Amber tile", 6.0, 2.5)
+  tab.press("b")
+  expect tab.count(css(".dawn")) == 1 and tab.is_visible("Play")
+  tab.pointer_up()
+  expect saved_layout(tab, 0) == "0ee-0md-0af-0id" and tab.is_visible("Stop")
+  tab.click("Undo")
+  expect saved_layout(tab, 0) == "1-0md-0af-0id" and tab.is_disabled("Undo")
+}
+
 test "a click on the sky lays the selected tile there, but doesn't move one that's laid" {
   tab = open_tab("/")
   tab.click("Teal tile")

@@ -1,6 +1,8 @@
 import test_tabs { BrowserTab, css, open_blank_tab, open_tab, wait }
+import ./commands { Command }
 import ./helpers {
-  amber, click_all, crest, drawn_at, lime, load_board, open_puzzle, saved_layout, teal, violet,
+  amber, click_all, crest, drawn_at, finish_first_puzzle, lime, load_board, open_puzzle,
+  saved_layout, teal, violet,
 }
 
 with test_tabs
@@ -108,6 +110,26 @@ test "a tile that's flipped in midair finishes a tune only when it's dropped, as
   expect saved_layout(tab, 0) == "0ee-0md-0af-0id" and tab.is_visible("Stop")
   tab.click("Undo")
   expect saved_layout(tab, 0) == "1-0md-0af-0id" and tab.is_disabled("Undo")
+}
+
+test "whatever is pressed in midair, abandoning the drag leaves the game as it was" {
+  set_time_limit(120s)
+  tab = open_tab("/")
+  finish_first_puzzle(tab)
+  click_all(tab, ["Stop", "Backward", "Higher", "Undo"])
+  before = (saved_layout(tab, 0), crest(tab, teal), tab.screen())
+  over = each("Lime tile at bar 3, beat 1", "Lime tile")
+
+  // Pressing a collected tune is the one way to change the board that isn't a command.
+  for keys in Command.all.map(command => command.keys.replace("mod", "control")) + ["enter"] {
+    tab.hover("Teal tile at bar 4, beat 1")
+    tab.pointer_down()
+    tab.hover(over)
+    tab.press_in("Tune 1, the original", keys)
+    tab.press("escape")
+    tab.pointer_up()
+    expect (saved_layout(tab, 0), crest(tab, teal), tab.screen()) == before
+  }
 }
 
 test "a click on the sky lays the selected tile there, but doesn't move one that's laid" {

@@ -23,11 +23,12 @@ pub var history = undo.History<Board>.new()
 pub var selected = 0
 
 // The selected tile may be in the middle of a drag, over a spot on the board or away from it.
-type Drag = over(Spot) | away
+// `draft` is the board that it was lifted from, with any changes that were made in midair.
+data Drag { draft: Board, over: Spot? = none }
 var drag: Drag? = none
 
 // A drag shows what dropping would do, but changes nothing until the drop.
-pub live board = with_drag(@settled, @selected, @drag)
+pub live board = if @drag is some(held) { held.dropped(@selected) } else { @settled }
 pub live is_dragging = @drag is not none
 
 pub live puzzle = catalog.puzzles[@puzzle_index]
@@ -39,11 +40,11 @@ pub live selected_piece: Piece = @board.pieces[@selected]
 // Whatever the player does, the board holds this puzzle's tiles, and would come back from a save.
 tested claim layout.read_board(@puzzle, layout.of(@settled)) == @settled
 
-fn with_drag(take shown: Board, index: Int, drag: Drag?) -> Board {
-  match drag {
-    some(:over(spot)) => moves.move_to(edit shown, index, spot)
-    some(:away) => shown.take_back(index)
-    none => {}
+fn Drag.dropped(self, index: Int) -> Board {
+  var shown = @draft
+  match @over {
+    some(spot) => moves.move_to(edit shown, index, spot)
+    none => shown.take_back(index)
   }
 
   shown
@@ -55,8 +56,13 @@ pub fn select(index: Int) {
 
 pub fn select_at(beat: Int) { select(@board.piece_at(beat) else return) }
 
-// Makes a change as one step that can be undone.
+// Makes a change as one step that can be undone. In midair, it becomes part of the drop's step.
 fn change(make: fn(edit Board)) {
+  if edit @drag is some(held) {
+    make(edit held.draft)
+    return
+  }
+
   var next = @settled
   make(edit next)
   if next == @settled { return }
@@ -113,17 +119,16 @@ pub fn step_forward() {
 
 pub fn pick_up(index: Int) {
   @selected = index
-  @drag = :away
+  @drag = Drag { draft: @settled }
 }
 
 pub fn carry_to(spot: Spot?) {
-  if not @is_dragging { return }
-  @drag = if spot is some(target) { :over(target) } else { :away }
+  if edit @drag is some(held) { held.over = spot }
 }
 
 pub fn drop() {
-  dropped = @drag.take() else return
-  change(next => next = with_drag(next, @selected, dropped))
+  held = @drag.take() else return
+  replace_board(held.dropped(@selected))
 }
 
 pub fn cancel_drag() { @drag = none }

@@ -1,19 +1,5 @@
-// live-sound.py puts this ahead of the page's own script. It presses Play, and reports what came out.
-//
-// The page gets an audio context that has a real clock, but renders afterward. So a busy machine
-// can make a note late, but can't lose one.
-const rate = 22050, notesWanted = 8, leadStarts = [];
-let context;
-
-window.AudioContext = class extends OfflineAudioContext {
-  constructor() {
-    super(1, 60 * rate, rate);
-    this.opened = performance.now();
-    context = this;
-  }
-  get currentTime() { return (performance.now() - this.opened) / 1000; }
-  get state() { return "running"; }
-};
+// This presses Play, and reports what came out.
+const notesWanted = 8, leadStarts = [];
 
 // Only the lead has a square wave.
 const start = OscillatorNode.prototype.start;
@@ -21,11 +7,6 @@ OscillatorNode.prototype.start = function (when) {
   if (this.type === "square") leadStarts.push(when);
   start.call(this, when);
 };
-
-async function until(find) {
-  while (!find()) await new Promise(resolve => setTimeout(resolve, 20));
-  return find();
-}
 
 // How strongly a MIDI note sounds in a stretch of samples.
 function strength(samples, note) {
@@ -55,6 +36,4 @@ async function listen() {
   });
 }
 
-listen()
-  .catch(error => ({ error: String(error) }))
-  .then(heard => fetch("/heard", { method: "POST", body: JSON.stringify(heard) }));
+report(listen);

@@ -9,6 +9,6 @@ window.AudioContext = class extends OfflineAudioContext {
     this.opened = performance.now();
     context = this;
   }
-  get currentTime() { return (performance.now() - this.opened) / 1000; }
+  get currentTime() { return this.lastRead = (performance.now() - this.opened) / 1000; }
   get state() { return "running"; }
 };

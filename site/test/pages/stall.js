@@ -1,0 +1,30 @@
+// This presses Play, and keeps the page busy as a beat falls due. It reports how long each bass
+// note had to wait for its turn, once it was scheduled.
+const beatMs = 60000 / 126, delays = [];
+
+// Only the bass has a sawtooth wave, until the tune is finished.
+const start = OscillatorNode.prototype.start;
+OscillatorNode.prototype.start = function (when) {
+  if (this.type === "sawtooth") delays.push(when - context.lastRead);
+  start.call(this, when);
+};
+
+async function beats(count) {
+  const wanted = delays.length + count;
+  await until(() => delays.length >= wanted);
+}
+
+// The stall begins after the tick that's halfway through this beat, which makes no sound.
+async function delayNextBeat(ms) {
+  const end = performance.now() + beatMs + ms;
+  await sleep(beatMs * 0.6);
+  while (performance.now() < end);
+}
+
+report(async () => {
+  (await until(() => document.querySelector("button.play"))).click();
+  await beats(2);
+  await delayNextBeat(300);
+  await beats(3);
+  return delays;
+});

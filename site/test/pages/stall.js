@@ -1,4 +1,4 @@
-// This presses Play, and keeps the page busy as a beat falls due. It reports how long each bass
+// This presses Play, and keeps the page busy as beats fall due. It reports how long each bass
 // note had to wait for its turn, once it was scheduled.
 const beatMs = 60000 / 126, delays = [];
 
@@ -24,7 +24,12 @@ async function delayNextBeat(ms) {
 report(async () => {
   (await until(() => document.querySelector("button.play"))).click();
   await beats(2);
-  await delayNextBeat(300);
-  await beats(3);
+
+  // These are on each side of the head room, of half a tick, of a tick and of a beat.
+  for (const ms of [40, 100, 160, 300, 430, 520, 1200]) {
+    await delayNextBeat(ms);
+    await beats(3);
+  }
+
   return delays;
 });

@@ -60,7 +60,11 @@ pub fn play_around(beat: Int) {
 // A change that finishes the tune sets it going, and any other plays the tile that was changed.
 // A tune isn't finished while one of its tiles is in midair.
 pub fn answer_change() {
-  if game.is_accepted and not game.is_dragging and not @is_looping { perform(:tune) } else { audition() }
+  if game.is_accepted and not game.is_dragging and not @is_looping {
+    perform(:tune)
+  } else {
+    audition()
+  }
 }
 
 action perform(program: Program) {

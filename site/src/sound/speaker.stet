@@ -39,12 +39,12 @@ fn schedule(tone: Tone) {
   edit current = @performance else return
   now = current.volume.context.current_time
 
-  // The audio clock can stall or run ahead of the page's, and then they're put back in step.
-  if not (now <= current.origin + tone.start <= now + 0.5) {
-    current.origin = now + head_room - tone.start
-  }
+  // The audio clock can stall, and then it's put back in step with the page's.
+  if current.origin + tone.start > now + 0.5 { current.origin = now + head_room - tone.start }
 
-  synth.play(tone, current.volume, current.origin + tone.start)
+  // A tone that comes late is played at once. Delaying the rest would leave them behind the
+  // playhead.
+  synth.play(tone, current.volume, max(current.origin + tone.start, now))
 }
 
 // A browser allows sound only after a click or a key press, so nothing is set up until it's needed.

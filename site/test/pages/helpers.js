@@ -6,6 +6,12 @@ async function until(find) {
   return find();
 }
 
+const labeled = text => [...document.querySelectorAll("button")].find(button => button.textContent === text);
+
+// Each is given as the drawing of its tiles.
+const collectedTunes = () => [...document.querySelectorAll(".tune .skyline")].map(drawing =>
+  [...drawing.querySelectorAll("path")].map(path => path.getAttribute("transform") + path.getAttribute("d")));
+
 // Runs a test's steps, and sends their result to the script that opened the page.
 function report(steps) {
   steps()

@@ -10,7 +10,10 @@ import ./puzzle/moves { Direction }
 import ./puzzle/notebook { Notebook }
 import ./puzzle/rules
 
-live saved = storage.slot("turn-the-tune-over", Notebook {})
+// Only `:unsent` outlasts a browser that's killed. Some players' saves are in the default area, and
+// stand in until their next change.
+live older_save = storage.slot("turn-the-tune-over", Notebook {})
+live saved = storage.slot("turn-the-tune-over", @older_save.value, area: :unsent)
 pub live notes: Notebook = @saved.value
 
 // Each tab has a board of its own, so another tab's play never moves a tile under the player's

@@ -52,11 +52,11 @@ pub fn open_puzzle(tab: BrowserTab, name: Str) {
 pub fn load_board(tab: BrowserTab, index: Int, tiles: Str) {
   id = puzzles[index].id
   saved = `{"last_played":"ID","entries":{"ID":{"working":"TILES","tunes":[]}}}`
-  tab.store(:local, "turn-the-tune-over", saved.replace("ID", id).replace("TILES", tiles))
+  tab.store(:unsent, "turn-the-tune-over", saved.replace("ID", id).replace("TILES", tiles))
   tab.reload()
 }
 
 pub fn saved_layout(tab: BrowserTab, index: Int) -> Text {
-  saved = json.try_decode<Notebook>(tab.stored(:local, "turn-the-tune-over") else "")
+  saved = json.try_decode<Notebook>(tab.stored(:unsent, "turn-the-tune-over") else "")
   saved?.entries.get(puzzles[index].id)?.working else panic("that puzzle has no saved board")
 }

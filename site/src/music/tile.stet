@@ -36,6 +36,9 @@ pub fn Tile.of(notes: [Note]) -> Tile? {
   claim (result is none) == (length == 0 or length % 2 != 0)
   claim if result is some(tile) { tile.notes == notes and tile.pose == Pose {} }
 
+  // A taller frame would keep the tile from the top of the sky, and lift it when it's flipped.
+  claim if result is some(tile) { notes.any(note => note.step == tile.height) }
+
   ticks = notes.sum(note => Int(note.length))
   if ticks == 0 or ticks % ticks_per_beat != 0 { return none }
   height = try notes.map(note => note.step).max()

@@ -13,6 +13,13 @@ spec fn has_same_tiles(board: Board, before: Board) -> Bool {
     and every i, was in before.pieces { board.pieces[i].tile == was.tile }
 }
 
+// Apart from one, each tile that's on the board is at the height that it had before.
+spec fn keeps_heights(board: Board, before: Board, moved: Int) -> Bool {
+  every i, piece in board.pieces {
+    i == moved or piece.spot is none or piece.spot?.floor == before.pieces.get(i)?.spot?.floor
+  }
+}
+
 // The beats on which a tile could start in a full board, in order. They're the lengths that some of
 // the other tiles add up to, so snapping to them never rules out a finished tune.
 pub fn useful_starts(board: Board, index: Int) -> List<Int> {
@@ -120,11 +127,14 @@ pub fn move_to(edit board: Board, index: Int, spot: Spot) {
     i == index or was.overlaps(moved) or board.pieces[i] == was
   }
 
+  claim keeps_heights(board, old board, index)
+
   before = copy board
   if not board.lay(index, spot) { return }
   vacated = before.pieces[index].spot else return
   for other in in_the_way(before, index, spot.beat) {
     invariant has_same_tiles(board, before) and board.pieces[index] == moved
+    invariant keeps_heights(board, before, index)
     invariant every i, was in before.pieces {
       i == index or was.overlaps(moved) or board.pieces[i] == was
     }

@@ -22,6 +22,14 @@ pub fn Notebook.working_board(self, played: Puzzle) -> Board {
 pub fn Notebook.tunes(self, played: Puzzle) -> List<Board> {
   claim every tune in result { rules.is_accepted(played.rulebook(), tune) }
 
+  // None that's written down is left out, however many there are.
+  claim every text in @written_tunes(played.id) {
+    if layout.read_board(played, text) is some(tune)
+        and rules.is_accepted(played.rulebook(), tune) {
+      result.has(tune)
+    }
+  }
+
   entry = @entries.get(played.id) else return []
   boards = entry.tunes.filter_map(text => layout.read_board(played, text))
   boards.filter(tune => rules.is_accepted(played.rulebook(), tune))
@@ -47,6 +55,7 @@ pub fn Notebook.write_down(edit self, played: Puzzle, arranged: Board) {
       }
   }
 
+  claim @last_played == played.id and @entries.get(played.id)?.working == layout.of(arranged)
   claim @written_tunes(played.id)
     == if rules.is_accepted(played.rulebook(), arranged) and not was_made {
       earlier + [layout.of(arranged)]

@@ -1,5 +1,5 @@
 import test_tabs { css, open_tab }
-import ../helpers { click_all, drawn_at, finish_first_puzzle, teal }
+import ../helpers { click_all, drawn_at, finish_first_puzzle, saved_layout, teal }
 
 with test_tabs
 
@@ -46,4 +46,20 @@ test "each tune is collected once, and can be brought back" {
   expect tab.is_visible("You’ve made 2 tunes from these tiles") and drawn_at(tab, teal) == (12, 2)
   click_all(tab, ["Clear", "Tune 1, the original"])
   expect drawn_at(tab, teal) == (12, 1) and tab.count(css(".dawn")) == 1
+}
+
+test "a long collection is listed in full, and each button brings back its own tune" {
+  made: List<Text> = [
+    "0aa-1ea-0id-0me", "0ac-2me-0ec-0id", "0ah-2mj-1ef-0if", "0mg-1ak-2ej-1ii", "0eg-3aj-1ig-1mf",
+    "0eg-1mh-0af-0if", "0ih-0ek-0ah-0mj", "0ee-0ie-1ai-1ma", "0ee-1mh-2af-0if",
+  ]
+  tab = open_tab("/")
+  saved = `{"entries":{"first-light":{"tunes":["TUNES"]}}}`
+  tab.store(:unsent, "turn-the-tune-over", saved.replace("TUNES", made.join(`","`)))
+  tab.reload()
+  expect tab.is_visible("You’ve made 9 tunes from these tiles") and tab.count(css(".tune")) == 9
+  for i, tiles in made {
+    tab.click("Tune {i + 1}")
+    expect saved_layout(tab, 0) == tiles
+  }
 }

@@ -1,5 +1,5 @@
 // The page gets an audio context that has a real clock, but renders afterward. So a busy machine
-// can make a note late, but can't lose one.
+// can make a note late, but can't lose one. `lastRead` is the time that the page last saw.
 const rate = 22050;
 let context;
 

@@ -1,8 +1,8 @@
 import test_tabs { BrowserTab, css, open_blank_tab, open_tab, wait }
 import ./commands { Command }
 import ./helpers {
-  amber, click_all, crest, drawn_at, finish_first_puzzle, lime, load_board, open_puzzle,
-  saved_layout, teal, violet,
+  Device, amber, click_all, crest, drawn_at, finish_first_puzzle, lime, load_board, open_puzzle,
+  saved_layout, stroke, teal, violet,
 }
 
 with test_tabs
@@ -222,4 +222,22 @@ test "uneven tiles can be dragged to their beats and heights on a longer board" 
   }
 
   expect saved_layout(tab, 6) == "3ad-3tk-1kj-2pj-1hk-1dh" and tab.is_visible("That’s a tune!")
+}
+
+test "a press that slips along a laid tile's outline selects the tile, and leaves it on the board" {
+  tab = open_tab("/")
+  stroke(tab, each(Device.all), ("Violet tile", 20.0, 10.0), ("Violet tile", 26.0, 10.0))
+  expect tab.texts(css(".chosen")) == ["Violet tile"]
+  expect tab.is_visible("Violet tile at bar 1, beat 1")
+  expect tab.is_visible("8 beats to fill, 2 things to mend") and tab.is_disabled("Undo")
+}
+
+test "a laid tile can't be dragged by its outline, but can still be dragged down to the tray" {
+  tab = open_tab("/")
+  device = each(Device.all)
+  (x, y) = in_sky(tab, 14.0, 3.0)
+  stroke(tab, device, ("Amber tile", 20.0, 10.0), (css("#sky"), x, y))
+  expect tab.is_visible("Amber tile at bar 2, beat 1") and tab.is_disabled("Undo")
+  stroke(tab, device, ("Amber tile at bar 2, beat 1", 20.0, 10.0), ("Violet tile", 20.0, 10.0))
+  expect tab.is_visible("12 beats to fill") and tab.texts(css(".chosen")) == ["Amber tile"]
 }

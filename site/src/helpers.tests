@@ -60,3 +60,23 @@ pub fn saved_layout(tab: BrowserTab, index: Int) -> Text {
   saved = json.try_decode<Notebook>(tab.stored(:unsent, "turn-the-tune-over") else "")
   saved?.entries.get(puzzles[index].id)?.working else panic("that puzzle has no saved board")
 }
+
+pub type Device = mouse | finger
+
+// Presses a point of one element, moves to a point of another or the same, and lets go. Each point
+// is in pixels from its element's corner.
+pub fn stroke(tab: BrowserTab, device: Device, from: (Str, F64, F64), to: (Str, F64, F64)) {
+  match device {
+    :mouse => {
+      tab.point_at(from.0, from.1, from.2)
+      tab.pointer_down()
+      tab.point_at(to.0, to.1, to.2)
+      tab.pointer_up()
+    }
+    :finger => {
+      tab.finger_down(from.0, from.1, from.2)
+      tab.finger_move(to.0, to.1, to.2)
+      tab.finger_up()
+    }
+  }
+}

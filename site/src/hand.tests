@@ -241,3 +241,31 @@ test "a laid tile can't be dragged by its outline, but can still be dragged down
   stroke(tab, device, ("Amber tile at bar 2, beat 1", 20.0, 10.0), ("Violet tile", 20.0, 10.0))
   expect tab.is_visible("12 beats to fill") and tab.texts(css(".chosen")) == ["Amber tile"]
 }
+
+test "however a press on a tile slips, selecting doesn't change the board" {
+  set_time_limit(120s)
+  (device, width, height) = each((Device.mouse, 1280, 800), (Device.finger, 360, 700))
+  pressed =
+    each("Amber tile", "Teal tile", "Amber tile at bar 2, beat 1", "Violet tile at bar 1, beat 3")
+
+  // Changing places has left the violet tile on a beat that it wouldn't snap to.
+  tab = open_tab("/")
+  tab.resize(width, height)
+  load_board(tab, 2, "1cd-2-2gd-3")
+  tab.click("Later")
+  expect saved_layout(tab, 2) == "1ed-2-2cd-3"
+  tab.reload()
+
+  // Each press is just inside an edge, and slips over it. A waiting tile is selected beforehand,
+  // since a tap on the sky would lay that.
+  box = tab.bounding_box(pressed)
+  for (across, down) in [(0.0, -1.0), (1.0, 0.0), (0.0, 1.0), (-1.0, 0.0)] {
+    x = box.width / 2.0 + across * (box.width / 2.0 - 1.0)
+    y = box.height / 2.0 + down * (box.height / 2.0 - 1.0)
+    for slip in [3.0, 6.0] {
+      tab.press_in("Lime tile", "enter")
+      stroke(tab, device, (pressed, x, y), (pressed, x + across * slip, y + down * slip))
+      expect saved_layout(tab, 2) == "1ed-2-2cd-3" and tab.is_disabled("Undo")
+    }
+  }
+}

@@ -1,5 +1,5 @@
 import test_tabs { css, open_tab, wait }
-import ./helpers { click_all, finish_first_puzzle, load_board, percent_of }
+import ./helpers { Device, click_all, finish_first_puzzle, load_board, percent_of, stroke }
 import ./model { Tune }
 import ./puzzle/catalog { puzzles }
 import ./puzzle/helpers as boards
@@ -72,6 +72,16 @@ test "a tile in the tray is heard by itself, and again when it's flipped" {
   tab.click("Upside down")
   wait(whole_tune)
   expect notes(:lead) == [71, 69, 67, 67, 67, 69, 71, 71] and notes(:bass) == []
+}
+
+test "letting go anywhere on a laid tile's outline selects the tile, and plays it once" {
+  set_time_limit(120s)
+  tab = open_tab("/")
+  slip = each(0.0, 3.0, 6.0, 120.0)
+  stroke(tab, each(Device.all), ("Violet tile", 20.0, 10.0), ("Violet tile", 20.0 + slip, 10.0))
+  wait(beat * 6)
+  expect notes(:lead) == [71, 71, 72, 74]
+  expect tab.texts(css(".chosen")) == ["Violet tile"] and tab.is_disabled("Undo")
 }
 
 test "a complaint plays the beats around it" {

@@ -19,12 +19,31 @@ live drag = dragging.drag<Int>(
   on.cancel: game.cancel_drag(),
 )
 
+// A laid tile's outline only selects. A press that slips on it is still followed, since a browser
+// sends no click for a finger that has moved far.
+var slipped_outline: Int? = none
+live slip = dragging.drag<Int>(on.lift: @slipped_outline = value, on.drop: end_slip())
+
 pub live pointer: Point = @drag.pointer
 
 pub fn press(index: Int, event: PointerEvent) {
   if @drag.begin(index, event.handle, on_handle: true) {
     @grip = Point { x: event.x / max(event.width, 1.0), y: event.y / max(event.height, 1.0) }
   }
+}
+
+pub fn press_in_tray(index: Int, event: PointerEvent) {
+  @slipped_outline = none
+  if game.board.pieces[index].spot is none {
+    press(index, event)
+  } else {
+    @slip.begin(index, event.handle, on_handle: true)
+  }
+}
+
+// A slip may end in a click too, which would play the tile again. A key's click has no count.
+pub fn click_in_tray(index: Int, event: PointerEvent) {
+  if @slipped_outline != index or event.click_count == 0 { tap_tile(index) }
 }
 
 pub fn tap_tile(index: Int) {
@@ -34,6 +53,7 @@ pub fn tap_tile(index: Int) {
 
 pub fn abandon_drag() {
   @drag.stop()
+  @slip.stop()
   game.cancel_drag()
 }
 
@@ -59,6 +79,14 @@ fn follow() {
 fn drop() {
   game.drop()
   if game.is_accepted { player.answer_change() }
+}
+
+fn end_slip() {
+  index = @slipped_outline else return
+  outline = page.rect("#slot-{index}") else return
+  (x, y) = (@slip.pointer.x - outline.x, @slip.pointer.y - outline.y)
+  is_over_it = 0.0 <= x <= outline.width and 0.0 <= y <= outline.height
+  if is_over_it { tap_tile(index) } else { @slipped_outline = none }
 }
 
 // Where the selected tile would land. Anywhere below the board counts as the tray.

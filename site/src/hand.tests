@@ -232,6 +232,14 @@ test "a press that slips along a laid tile's outline selects the tile, and leave
   expect tab.is_visible("8 beats to fill, 2 things to mend") and tab.is_disabled("Undo")
 }
 
+test "an outline that has been slipped on can still be selected by a key or a click" {
+  tab = open_tab("/")
+  stroke(tab, :mouse, ("Violet tile", 20.0, 10.0), ("Violet tile", 26.0, 10.0))
+  tab.press_in("Lime tile", "enter")
+  if each(true, false) { tab.press_in("Violet tile", "enter") } else { tab.click("Violet tile") }
+  expect tab.texts(css(".chosen")) == ["Violet tile"]
+}
+
 test "a laid tile can't be dragged by its outline, but can still be dragged down to the tray" {
   tab = open_tab("/")
   device = each(Device.all)

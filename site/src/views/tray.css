@@ -25,7 +25,7 @@
 }
 
 .slot[aria-pressed="true"] { box-shadow: 0 0 0 2px white, 0 0 18px var(--tile); }
-.slot.is-laid { opacity: 0.22; box-shadow: none; border: 1px dashed var(--tile); }
+.slot.is-laid { opacity: 0.22; box-shadow: none; border: 1px dashed var(--tile); cursor: pointer; }
 
 .carried {
   position: fixed;

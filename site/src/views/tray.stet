@@ -8,14 +8,15 @@ pub view Tray() {
   <section class="tray" aria-label="The tray" style.--beats={game.board.beats}>
     for index, piece in game.board.pieces key index {
       <button
+        id="slot-{index}"
         class="plain slot color-{index}"
         class.is-laid={piece.spot is not none}
         aria-label={words.tile_name(index)}
         aria-pressed={game.selected == index}
         style.--tile-beats={piece.tile.beats}
         style.--tile-rows={piece.tile.height + 1}
-        on.pointerdown={hand.press(index, event)}
-        on.click={hand.tap_tile(index)}
+        on.pointerdown={hand.press_in_tray(index, event)}
+        on.click={hand.click_in_tray(index, event)}
       >
         <Ridge drawn={piece.tile}/>
       </button>

@@ -12,6 +12,9 @@ import ./views/geometry { rows }
 const middle = Point { x: 0.5, y: 0.5 }
 var grip = middle
 
+// A press on a tile that slips over its edge ends in a click on the sky, which isn't a tap there.
+var was_tile_pressed = false
+
 live drag = dragging.drag<Int>(
   on.lift: lift(value),
   on.follow: follow(),
@@ -27,6 +30,7 @@ live slip = dragging.drag<Int>(on.lift: @slipped_outline = value, on.drop: end_s
 pub live pointer: Point = @drag.pointer
 
 pub fn press(index: Int, event: PointerEvent) {
+  @was_tile_pressed = true
   if @drag.begin(index, event.handle, on_handle: true) {
     @grip = Point { x: event.x / max(event.width, 1.0), y: event.y / max(event.height, 1.0) }
   }
@@ -57,9 +61,11 @@ pub fn abandon_drag() {
   game.cancel_drag()
 }
 
+pub fn press_sky() { @was_tile_pressed = false }
+
 // A tap on the sky lays the selected tile there, if it's waiting in the tray.
 pub fn tap_sky(event: PointerEvent) {
-  if game.selected_piece.spot is not none { return }
+  if @was_tile_pressed or game.selected_piece.spot is not none { return }
   game.lay_at(spot_under(Point { x: event.client_x, y: event.client_y }, middle) else return)
   player.answer_change()
 }

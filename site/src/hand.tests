@@ -277,3 +277,14 @@ test "however a press on a tile slips, selecting doesn't change the board" {
     }
   }
 }
+
+test "a press that slips off a tile isn't a tap on the sky, but the next press there is" {
+  tab = open_tab("/")
+  tab.click("Teal tile")
+  on_board = "Violet tile at bar 1, beat 1"
+  stroke(tab, :mouse, (on_board, 50.0, 1.0), (on_board, 50.0, -2.0))
+  expect tab.is_visible(on_board) and tab.is_disabled("Undo")
+  (x, y) = in_sky(tab, 14.0, 0.5)
+  stroke(tab, :mouse, (css("#sky"), x, y), (css("#sky"), x, y))
+  expect drawn_at(tab, teal) == (12, 1)
+}

@@ -33,6 +33,7 @@ pub view Stage() {
       id="sky"
       class="sky"
       role="presentation"
+      on.pointerdown={if event.target_is_self { hand.press_sky() }}
       on.click={if event.target_is_self { hand.tap_sky(event) }}
     >
       <Guides/>

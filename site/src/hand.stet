@@ -12,6 +12,9 @@ import ./views/geometry { rows }
 const middle = Point { x: 0.5, y: 0.5 }
 var grip = middle
 
+// The beat that it was lifted from, unless that was from the tray.
+var lifted_from: Int? = none
+
 // A press on a tile that slips over its edge ends in a click on the sky, which isn't a tap there.
 var was_tile_pressed = false
 
@@ -71,6 +74,7 @@ pub fn tap_sky(event: PointerEvent) {
 }
 
 fn lift(index: Int) {
+  @lifted_from = game.board.pieces[index].spot?.beat
   game.pick_up(index)
   follow()
 }
@@ -78,7 +82,7 @@ fn lift(index: Int) {
 // The tile is heard in each new place that it's carried to.
 fn follow() {
   before = copy game.selected_piece.spot
-  game.carry_to(spot_under(@drag.pointer, @grip))
+  game.carry_to(spot_under(@drag.pointer, @grip, from: @lifted_from))
   if game.selected_piece.spot is some(spot) and spot != before { player.audition() }
 }
 
@@ -96,12 +100,19 @@ fn end_slip() {
 }
 
 // Where the selected tile would land. Anywhere below the board counts as the tray.
-fn spot_under(point: Point, held_by: Point) -> Spot? {
+fn spot_under(point: Point, held_by: Point, from: Int? = none) -> Spot? {
   (sky, stage) = (try page.rect("#sky"), try page.rect("#stage"))
   if point.y > stage.y + stage.height { return none }
   held = game.selected_piece.tile
   beat = (point.x - sky.x) / sky.width * F64(game.board.beats) - held_by.x * F64(held.beats)
   top_row = (point.y - sky.y) / sky.height * F64(rows) - held_by.y * F64(held.height + 1)
   floor = highest_pitch - held.height - top_row.round().to_int_clamped(-rows, rows)
-  moves.snap(game.board, game.selected, beat, floor)
+  snapped = moves.snap(game.board, game.selected, beat, floor)
+
+  // A tile that was pushed aside may lie on a beat that it doesn't snap to. A slip leaves it there.
+  if from is some(start) and (beat - F64(start)).abs() < 0.5 {
+    return Spot { ..snapped, beat: start }
+  }
+
+  snapped
 }

@@ -1,6 +1,7 @@
 // The puzzle that's being played, and every change that the player can make to it.
 import storage
 import extra/undo
+import widgets/toasts
 import ./music/tile { Flip }
 import ./puzzle/board { Board, Piece, Spot }
 import ./puzzle/catalog
@@ -9,12 +10,25 @@ import ./puzzle/layout
 import ./puzzle/moves { Direction }
 import ./puzzle/notebook { Notebook }
 import ./puzzle/rules
+import ./puzzle/salvage { read_save }
 
 // Only `:unsent` outlasts a browser that's killed. Some players' saves are in the default area, and
 // stand in until their next change.
-live older_save = storage.slot("turn-the-tune-over", Notebook {})
-live saved = storage.slot("turn-the-tune-over", @older_save.value, area: :unsent)
+live older_save = storage.slot("turn-the-tune-over", Notebook {}, from_text: read_save)
+
+live saved =
+  storage.slot("turn-the-tune-over", @older_save.value, from_text: read_save, area: :unsent)
+
 pub live notes: Notebook = @saved.value
+
+live is_save_damaged =
+  @notes.was_damaged or @saved.is_unreadable or (@saved.found is none and @older_save.is_unreadable)
+
+task report_damage {
+  run while @is_save_damaged
+
+  toasts.show("Some of your saved progress couldn't be read.", kind: :warning, duration: 0s)
+}
 
 // Each tab has a board of its own, so another tab's play never moves a tile under the player's
 // hand.

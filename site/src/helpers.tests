@@ -2,6 +2,15 @@ import json
 import test_tabs { BrowserTab, css }
 import ./puzzle/catalog { puzzles }
 import ./puzzle/notebook { Notebook }
+import ./sound/score { Tone }
+import ./sound/speaker { Speaker }
+
+pub data QuietSpeaker {}
+
+pub QuietSpeaker is Speaker {
+  fn start_over(self) {}
+  fn play(self, _tone: Tone) {}
+}
 
 // The number of percent in one property of an element's style, such as its `left`.
 pub fn percent_of(tab: BrowserTab, selector: Str, property: Str) -> F64 {

@@ -1,17 +1,12 @@
 import test_tabs { css, open_tab, wait }
-import ./helpers { Device, click_all, finish_first_puzzle, load_board, percent_of, stroke }
+import ./helpers {
+  Device, QuietSpeaker, click_all, finish_first_puzzle, load_board, percent_of, stroke,
+}
 import ./model { Tune }
 import ./puzzle/catalog { puzzles }
 import ./puzzle/helpers as boards
 import ./puzzle/layout
 import ./sound/score { Instrument, Tone }
-
-type QuietSpeaker {}
-
-QuietSpeaker is Speaker {
-  fn start_over(self) {}
-  fn play(self, _tone: Tone) {}
-}
 
 with test_tabs, Speaker = QuietSpeaker {}
 

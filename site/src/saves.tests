@@ -1,10 +1,11 @@
 // What the page makes of a save that has been damaged.
 import json
 import test_tabs { BrowserTab, TabStorageArea, css, open_tab }
-import ./helpers { open_puzzle }
+import ./helpers { QuietSpeaker, open_puzzle }
 import ./puzzle/notebook { Notebook }
+import ./sound/speaker { Speaker }
 
-with test_tabs
+with test_tabs, Speaker = QuietSpeaker {}
 
 const key = "turn-the-tune-over"
 const warning = "Some of your saved progress couldn't be read."

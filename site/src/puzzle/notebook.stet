@@ -9,9 +9,18 @@ import ./rules
 pub data Entry { working: Text = "", tunes: List<Text> = [] }
 pub Entry is Json
 
-// Both fields name puzzles by their ids.
-pub data Notebook { last_played: Text = "", entries: Map<Text, Entry> = Map() }
-pub Notebook is Json
+// Puzzles are named by their ids. `was_damaged` says that a part of the save had to be left out as
+// it was read, and lasts until a board is written down.
+pub data Notebook {
+  last_played: Text = "",
+  entries: Map<Text, Entry> = Map(),
+  was_damaged: Bool = false,
+}
+
+pub Notebook is Json {
+  is_saved = true
+  skip was_damaged
+}
 
 pub fn Notebook.working_board(self, played: Puzzle) -> Board {
   entry = @entries.get(played.id) else return played.opening_board()
@@ -66,6 +75,7 @@ pub fn Notebook.write_down(edit self, played: Puzzle, arranged: Board) {
   is_new_tune = rules.is_accepted(played.rulebook(), arranged)
     and not @tunes(played).any(tune => tune.melody() == arranged.melody())
   @last_played = played.id
+  @was_damaged = false
   edit entry = @entries.get_or_insert(played.id, Entry {})
   entry.working = layout.of(arranged)
   if is_new_tune { entry.tunes.push(layout.of(arranged)) }

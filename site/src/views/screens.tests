@@ -14,6 +14,10 @@ table Screen | width: Int | height: Int {
 const notebook = 9
 const nine_faults = "2uf-1og-1de-0ra-1je-1lf-0ae"
 
+fn Screen.box(self) -> BoundingBox {
+  BoundingBox { x: 0.0, y: 0.0, width: F64(@width), height: F64(@height) }
+}
+
 fn open_on(screen: Screen, index: Int, tiles: Str) -> BrowserTab {
   tab = open_tab("/")
   tab.resize(screen.width, screen.height)
@@ -38,4 +42,47 @@ test "all nine complaints are laid out in full" {
   expect tab.texts(css(".complaint strong")).last() == "A loose end at bar 8, beat 3"
   list = tab.bounding_box(css(".complaints"))
   expect tab.bounding_boxes(css(".complaint")).count(box => is_within(box, list)) == 9
+}
+
+test "scrolling shows each complaint whole, and a sign says so while there are more below" {
+  set_time_limit(120s)
+  screen = each(Screen.all)
+  (index, tiles) = each((notebook, nine_faults), (4, "1mg-1ah-3ib-1gg-1cg"), (0, "1ee-2-0af-1"))
+  tab = open_on(screen, index, tiles)
+  var was_read = List.filled(tab.count(css(".complaint")), false)
+  for _ in 0..12 {
+    complaints = tab.bounding_boxes(css(".complaint"))
+    (last, sign) = (complaints[complaints.size - 1], tab.bounding_box(css(".more-below")))
+    panels = tab.bounding_box(css(".side-panels"))
+    in_sight = complaints.map(box => is_within(box, screen.box()) and is_within(box, panels))
+
+    // The last complaint hides the sign, and any other is hidden by it.
+    shows_sign =
+      is_within(sign, screen.box()) and is_within(sign, panels) and not is_within(sign, last)
+    if in_sight[complaints.size - 1] { expect not shows_sign }
+    if in_sight.has(true) and last.y > sign.y { expect shows_sign }
+    for i, box in complaints {
+      if in_sight[i] and not (shows_sign and sign.overlaps(box)) { was_read[i] = true }
+    }
+
+    if not was_read.has(false) { break }
+    tab.scroll_by(
+      css(if screen == :desk { ".side-panels" } else { "html" }),
+      0.0,
+      F64(screen.height) / 2.0,
+    )
+    wait(1s)
+  }
+
+  expect not was_read.has(false)
+}
+
+test "on a desk's screen, the complaints reach its foot, and scroll without moving the board" {
+  tab = open_on(:desk, notebook, nine_faults)
+  (sky, panels) = (tab.bounding_box(css("#sky")), tab.bounding_box(css(".side-panels")))
+  expect 780.0 <= panels.y + panels.height <= 800.0
+  tab.scroll_by(css(".side-panels"), 0.0, 5000.0)
+  wait(1s)
+  expect is_within(tab.bounding_box(css(".complaints li:last-child")), panels)
+  expect tab.bounding_box(css("#sky")) == sky
 }

@@ -33,7 +33,7 @@
 .color-5 { --tile: #ff94d0; }
 .color-6 { --tile: #e3cfa8; }
 
-.page { max-width: 84rem; margin: 0 auto; padding: 0.75rem clamp(0.5rem, 2vw, 1.5rem) 2rem; }
+.page { max-width: 84rem; margin: 0 auto; padding: 0.75rem clamp(0.5rem, 2vw, 1.5rem); }
 
 .masthead { display: flex; align-items: center; gap: 0.5rem; margin-bottom: 0.75rem; }
 .masthead h1 { margin: 0; font-size: clamp(1rem, 4.8vw, 1.6rem); }
@@ -50,6 +50,11 @@
 .side-panels { display: flex; flex-direction: column; gap: 0.75rem; }
 .panel { display: grid; gap: 0.7rem; padding: 1rem; border-radius: 1rem; background: var(--panel); }
 .panel h3 { margin: 0; font-size: 0.9rem; font-weight: 500; color: var(--muted-foreground); }
+
+/* Beside the board, the panels run to the foot of the window, and scroll without moving the board. */
+@media (width >= 60rem) {
+  .side-panels { max-height: calc(100dvh - 4.25rem); overflow-y: auto; scrollbar-width: thin; }
+}
 
 @media (width < 60rem) {
   .side-panels > :first-child { order: 1; }

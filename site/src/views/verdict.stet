@@ -1,4 +1,5 @@
 // The rules in words, and what's still wrong with the tune.
+import icons { Icon }
 import ../game
 import ../player
 import ../puzzle/rules { Complaint, Rule }
@@ -17,6 +18,7 @@ pub view Verdict() {
           <li><ComplaintButton complaint={complaint}/></li>
         }
       </ul>
+      <p class="more-below" aria-hidden="true">"More below"<Icon name={icons.arrow_down}/></p>
     }
   </section>
 }

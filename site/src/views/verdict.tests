@@ -98,9 +98,9 @@ test "a board that's wrong everywhere has every complaint named, and the last ca
     "A loose end at bar 8, beat 2",
   ]
 
-  tab.scroll_by(css(".complaints"), 0.0, 5000.0)
+  tab.scroll_by(css(".side-panels"), 0.0, 5000.0)
   wait(1s)
-  list = tab.bounding_box(css(".complaints"))
+  list = tab.bounding_box(css(".side-panels"))
   last = tab.bounding_box(css(".complaints li:last-child"))
   expect list.y <= last.y and last.y + last.height <= list.y + list.height + 1.0
 }

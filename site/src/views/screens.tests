@@ -86,3 +86,30 @@ test "on a desk's screen, the complaints reach its foot, and scroll without movi
   expect is_within(tab.bounding_box(css(".complaints li:last-child")), panels)
   expect tab.bounding_box(css("#sky")) == sky
 }
+
+// Each of the things that are needed to move a tile is wholly on the screen, and none covers
+// another.
+fn expect_all_in_sight(tab: BrowserTab, screen: Screen, tile_count: Int) {
+  place = if tab.is_visible("Take back") { "Take back" } else { "Lay down" }
+  needed: List<Text> = [
+    css("#sky"),
+    "Backward",
+    "Upside down",
+    "Higher",
+    "Lower",
+    "Earlier",
+    "Later",
+    place,
+    "Play",
+  ]
+  boxes = needed.map(target => tab.bounding_box(target)) + tab.bounding_boxes(css(".slot"))
+  expect boxes.size == 9 + tile_count
+  for i, box in boxes {
+    expect is_within(box, screen.box()) and box.width >= 24.0 and box.height >= 24.0
+    expect not boxes[..i].any(other => other.overlaps(box))
+  }
+}
+
+test "on a phone that's held sideways, the sky, the tools, the tray and Play are all in sight" {
+  expect_all_in_sight(open_on(:sideways, notebook, nine_faults), :sideways, 7)
+}

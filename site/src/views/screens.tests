@@ -1,6 +1,9 @@
 // What can be seen on a desk's screen, and on a phone's held either way.
-import test_tabs { BoundingBox, BrowserTab, css, open_tab, wait }
-import ../helpers { load_board }
+import test_tabs { BoundingBox, BrowserTab, css, open_blank_tab, open_tab, wait }
+import ../helpers { load_board, stroke }
+import ../puzzle/catalog { puzzles }
+import ../puzzle/helpers as boards
+import ../puzzle/layout
 
 with test_tabs
 
@@ -112,4 +115,31 @@ fn expect_all_in_sight(tab: BrowserTab, screen: Screen, tile_count: Int) {
 
 test "on a phone that's held sideways, the sky, the tools, the tray and Play are all in sight" {
   expect_all_in_sight(open_on(:sideways, notebook, nine_faults), :sideways, 7)
+}
+
+test "every puzzle fits a sideways phone, as it opens and when it's full" {
+  set_time_limit(120s)
+  tab = open_blank_tab()
+
+  // A touch screen makes the buttons bigger.
+  if each(true, false) { tab.add_touch_screen() }
+  tab.visit("/")
+  tab.resize(Screen.sideways.width, Screen.sideways.height)
+  for index, played in puzzles {
+    for laid in [played.opening_board(), boards.jumbled(played, 0)] {
+      load_board(tab, index, layout.of(laid))
+      expect_all_in_sight(tab, :sideways, played.deal.size)
+      expect is_within(tab.bounding_box(css(".summary")), Screen.sideways.box())
+      expect not tab.overflows_horizontally(css("html, .tools button, .board-tools"))
+    }
+  }
+}
+
+test "on a sideways phone, a tile is dragged down to the tray and up again" {
+  tab = open_on(:sideways, 0, "1ee-2-0af-1")
+  stroke(tab, :finger, ("Amber tile at bar 2, beat 1", 9.0, 9.0), ("Amber tile", 9.0, 9.0))
+  expect tab.is_visible("12 beats to fill")
+  sky = tab.bounding_box(css("#sky"))
+  stroke(tab, :finger, ("Amber tile", 9.0, 9.0), (css("#sky"), sky.width * 0.77, 50.0))
+  expect tab.is_visible("Amber tile at bar 4, beat 1")
 }

@@ -52,13 +52,40 @@
 .panel h3 { margin: 0; font-size: 0.9rem; font-weight: 500; color: var(--muted-foreground); }
 
 /* Beside the board, the panels run to the foot of the window, and scroll without moving the board. */
-@media (width >= 60rem) {
+@media (width >= 60rem) and (height >= 32rem) {
   .side-panels { max-height: calc(100dvh - 4.25rem); overflow-y: auto; scrollbar-width: thin; }
 }
 
-@media (width < 60rem) {
+@media (width < 60rem), (height < 32rem) {
   .side-panels > :first-child { order: 1; }
   .workbench { grid-template-columns: minmax(0, 1fr); }
+}
+
+/* A phone that's held sideways has the buttons beside the board. The tray stays under it, since a
+   tile is taken back by dragging it down. */
+@media (width >= 35rem) and (height < 32rem) {
+  :root { --row: max(13px, (100dvh - 150px) / 15); }
+  .page { padding: 0.25rem 0.5rem 0.75rem; }
+  .masthead { margin-bottom: 0.25rem; }
+  .masthead h1 { font-size: 1.1rem; }
+  .masthead p { margin-top: 0; font-size: 0.85rem; }
+  .masthead button { height: 2rem; min-height: 0; }
+  .workbench { gap: 0.3rem; }
+  .panel { padding-top: 0.3rem; }
+
+  .play-area {
+    grid-template:
+      "stage bar" auto
+      "stage tools" auto
+      "stage coach" 1fr
+      "tray coach" auto / minmax(0, 1fr) 17rem;
+    gap: 0.3rem 0.5rem;
+  }
+
+  .puzzle-bar { grid-area: bar; gap: 0.2rem; }
+  .puzzle-title { width: 100%; }
+  .puzzle-title h2 { font-size: 1rem; }
+  .puzzle-title p { font-size: 0.8rem; line-height: 1.25; }
 }
 
 @media (prefers-reduced-motion: reduce) {

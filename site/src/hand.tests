@@ -252,7 +252,8 @@ test "a laid tile can't be dragged by its outline, but can still be dragged down
 
 test "however a press on a tile slips, selecting doesn't change the board" {
   set_time_limit(120s)
-  (device, width, height) = each((Device.mouse, 1280, 800), (Device.finger, 360, 700))
+  (device, width, height) =
+    each((Device.mouse, 1280, 800), (Device.finger, 360, 700), (Device.finger, 800, 380))
   pressed =
     each("Amber tile", "Teal tile", "Amber tile at bar 2, beat 1", "Violet tile at bar 1, beat 3")
 

@@ -11,3 +11,7 @@ ul { padding-left: 1.2rem; list-style: disc; }
 b { color: white; }
 
 .keys { display: grid; grid-template-columns: repeat(auto-fill, minmax(13rem, 1fr)); gap: 0.2rem 2rem; }
+
+@media (width >= 35rem) and (height < 32rem) {
+  .coach { grid-area: coach; font-size: 0.8rem; line-height: 1.25; }
+}

@@ -22,3 +22,15 @@
   .chosen { display: none; }
   .board-tools { flex: 1 0 auto; gap: 0.2rem; }
 }
+
+@media (width >= 35rem) and (height < 32rem) {
+  .tools { grid-area: tools; display: grid; grid-template-columns: repeat(4, 1fr); gap: 0.3rem; }
+  .tools button { min-width: 0; min-height: 2.5rem; padding-inline: 0.3rem; grid-column: span 2; }
+  .tools button.icon { width: auto; grid-column: span 1; }
+  .tools .place { grid-area: auto / span 2; margin: 0; }
+  .chosen { display: none; }
+  .board-tools { flex: 1; flex-wrap: nowrap; gap: 0; }
+  .board-tools button { height: 2.5rem; min-height: 0; padding-inline: 0.4rem; }
+  .board-tools button.icon { flex: 1; width: 0; min-width: 0; padding: 0; }
+  .play { min-width: 4.75rem; }
+}

@@ -1,6 +1,7 @@
 // What can be seen on a desk's screen, and on a phone's held either way.
 import test_tabs { BoundingBox, BrowserTab, css, open_blank_tab, open_tab, wait }
 import ../helpers { load_board, stroke }
+import ../model
 import ../puzzle/catalog { puzzles }
 import ../puzzle/helpers as boards
 import ../puzzle/layout
@@ -142,4 +143,39 @@ test "on a sideways phone, a tile is dragged down to the tray and up again" {
   sky = tab.bounding_box(css("#sky"))
   stroke(tab, :finger, ("Amber tile", 9.0, 9.0), (css("#sky"), sky.width * 0.77, 50.0))
   expect tab.is_visible("Amber tile at bar 4, beat 1")
+}
+
+// Each complaint has a mark with its rule's number, on its beat. No mark touches another, or covers
+// any of the tune but the note at fault.
+fn expect_clear_marks(tab: BrowserTab, index: Int, tiles: Str) {
+  tune = model.read_tune(index, tiles)
+  faults = tune.faults()
+  expect tab.texts(css(".mark")) == faults.map(fault => "{fault.rule}")
+  if faults.is_empty() { return }
+
+  sky = tab.bounding_box(css("#sky"))
+  (tick_width, row) = (sky.width / F64(tune.cells.size), sky.height / 12.0)
+  marks = tab.bounding_boxes(css(".mark"))
+  for i, mark in marks {
+    expect (mark.x + mark.width / 2.0 - sky.x - faults[i].ticks * tick_width).abs() < 0.5
+    expect not marks[..i].any(other => other.overlaps(mark))
+
+    // The number is 10 pixels high.
+    expect mark.width >= 7.5 and mark.height >= 12.0
+    for tick, cell in tune.cells {
+      if F64(tick) + 0.5 == faults[i].ticks { continue }
+      sounding = cell else continue
+      x = sky.x + (F64(tick) + 0.5) * tick_width
+      y = sky.y + (8.5 - F64(sounding.pitch)) * row
+
+      // A note is at least 5 pixels across.
+      expect not mark.overlaps(BoundingBox { x: x - 2.5, y: y - 2.5, width: 5.0, height: 5.0 })
+    }
+  }
+}
+
+test "on a narrow phone, nine marks leave the notes beside them in sight" {
+  tab = open_on(:upright, notebook, nine_faults)
+  expect tab.count(css(".mark")) == 9
+  expect_clear_marks(tab, notebook, nine_faults)
 }

@@ -179,3 +179,18 @@ test "on a narrow phone, nine marks leave the notes beside them in sight" {
   expect tab.count(css(".mark")) == 9
   expect_clear_marks(tab, notebook, nine_faults)
 }
+
+test "in every puzzle and on each screen, no mark touches another or covers a note beside it" {
+  set_time_limit(120s)
+  screen = each(Screen.all)
+  tab = open_tab("/")
+  tab.resize(screen.width, screen.height)
+  for index, played in puzzles {
+    for seed in 0..3 {
+      tiles = layout.of(boards.jumbled(played, u64(3 * index + seed)))
+      load_board(tab, index, tiles)
+      wait(400ms)
+      expect_clear_marks(tab, index, tiles)
+    }
+  }
+}

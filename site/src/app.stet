@@ -51,7 +51,7 @@ view Page() {
     </main>
     if sharing.gift is some(tune) { <Gift tune={tune}/> }
     <tooltips.Tooltips/>
-    <toasts.ToastList/>
+    <toasts.ToastList class="notices"/>
   </div>
 }
 

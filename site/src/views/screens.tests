@@ -204,3 +204,14 @@ test "on a sideways phone, a notice covers neither the tray nor the tools" {
     and is_within(notice, Screen.sideways.box())
   expect not tab.bounding_boxes(css(".tray, .tools")).any(box => box.overlaps(notice))
 }
+
+test "with a touch screen's bigger buttons, nothing spills over the side of a screen or a button" {
+  tab = open_blank_tab()
+  tab.add_touch_screen()
+  tab.visit("/")
+  for screen in Screen.all {
+    tab.resize(screen.width, screen.height)
+    expect is_within(tab.bounding_box("Play"), screen.box())
+    expect not tab.overflows_horizontally(css("html, .tools button, .board-tools"))
+  }
+}

@@ -164,6 +164,7 @@
 .dawn .tile[aria-pressed="true"] { box-shadow: 0 0 0 1px #ffffff70; }
 .dawn .ring:not(.lit), .dawn .guides { opacity: 0; }
 
+/* A phone that's held sideways, as in style.css. */
 @media (width >= 35rem) and (height < 32rem) {
   .stage { --edge: 1rem; grid-area: stage; align-self: start; }
   .bars { padding-block: 0.1rem 0; }

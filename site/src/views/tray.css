@@ -36,6 +36,7 @@
   pointer-events: none;
 }
 
+/* A phone that's held sideways, as in style.css. */
 @media (width >= 35rem) and (height < 32rem) {
   .tray { grid-area: tray; gap: 0.4rem; padding: 0.35rem; border-radius: 0.6rem; }
   .slot { --note-size: 5px; height: calc(var(--tile-rows) * var(--row) * 0.4); min-height: 2rem; }

@@ -41,12 +41,12 @@ pub data Cell { tile: Int, pitch: Int, is_struck: Bool }
 // `cells` has two ticks for each beat, and `bass` has a pitch for each strong beat.
 pub data Tune { terms: Terms, bass: List<Int>, cells: List<Cell?> }
 
-fn pitch_of(letter: u8) -> Int {
+pub fn pitch_of(letter: u8) -> Int {
   ("GABcdefgabCD".bytes.find(letter) else panic("not a note")) - 3
 }
 
 // A phrase's pitches and lengths, after the flips that a layout's digit stands for.
-fn flipped_notes(phrase: Str, digit: u8) -> List<(Int, Int)> {
+pub fn flipped_notes(phrase: Str, digit: u8) -> List<(Int, Int)> {
   var notes = List<(Int, Int)>()
   for letter in phrase.bytes {
     if letter == '-' { notes[notes.size - 1].1 += 1 } else { notes.push((pitch_of(letter), 1)) }

@@ -101,7 +101,7 @@ fn candidates(rulebook: Rulebook, arranged: Board, stage: Stage) -> List<Hint> {
   )
 }
 
-fn suits_bass(rulebook: Rulebook, posed: Tile, spot: Spot) -> Bool {
+pub fn suits_bass(rulebook: Rulebook, posed: Tile, spot: Spot) -> Bool {
   for beat in spot.beat..spot.beat + posed.beats {
     pitch = spot.floor + posed.step_at((beat - spot.beat) * ticks_per_beat)
     if rulebook.is_strong(beat) and not scale.agrees(pitch, rulebook.bass_at(beat)) { return false }

@@ -12,6 +12,8 @@ pub data Phrase { tile: Tile, floor: Int }
 
 pub fn read_pitch(letter: u8) -> Pitch? { (try letters.bytes.find(letter)) + lowest_pitch }
 
+pub fn letter_of(pitch: Pitch) -> u8 { letters[pitch - lowest_pitch] }
+
 pub fn read_phrase(written: Str) -> Phrase? {
   floor = try written.bytes.filter_map(read_pitch).min()
   var notes = List<Note>()

@@ -21,7 +21,7 @@ pub const puzzles: List<Puzzle> = [
     id: "first-light",
     name: "First Light",
     clue: "A deaf composer’s hymn to happiness.",
-    source: "Beethoven’s Ode to Joy",
+    star_for: :original("Beethoven’s Ode to Joy"),
     chapter: :foothills,
     musical_key: MusicalKey { home: 67, mode: :major },
     tempo: 126,
@@ -35,7 +35,7 @@ pub const puzzles: List<Puzzle> = [
     id: "fjord-at-dawn",
     name: "Fjord at Dawn",
     clue: "A flute from Norway greets the sun.",
-    source: "Grieg’s Morning Mood",
+    star_for: :original("Grieg’s Morning Mood"),
     chapter: :foothills,
     musical_key: MusicalKey { home: 64, mode: :major },
     tempo: 92,
@@ -48,7 +48,7 @@ pub const puzzles: List<Puzzle> = [
     id: "late-riser",
     name: "Late Riser",
     clue: "A French monk is sleeping through the bells.",
-    source: "Frère Jacques",
+    star_for: :original("Frère Jacques"),
     chapter: :foothills,
     musical_key: MusicalKey { home: 65, mode: :major },
     tempo: 132,
@@ -61,7 +61,7 @@ pub const puzzles: List<Puzzle> = [
     id: "night-sky",
     name: "Night Sky",
     clue: "You wondered what it was when you were very small.",
-    source: "Twinkle, Twinkle, Little Star",
+    star_for: :original("Twinkle, Twinkle, Little Star"),
     chapter: :foothills,
     musical_key: MusicalKey { home: 65, mode: :major },
     tempo: 120,
@@ -74,7 +74,7 @@ pub const puzzles: List<Puzzle> = [
     id: "pony-ride",
     name: "Pony Ride",
     clue: "He stuck a feather in his cap.",
-    source: "Yankee Doodle",
+    star_for: :original("Yankee Doodle"),
     chapter: :ridges,
     musical_key: MusicalKey { home: 67, mode: :major },
     tempo: 112,
@@ -87,7 +87,7 @@ pub const puzzles: List<Puzzle> = [
     id: "moonlit-water",
     name: "Moonlit Water",
     clue: "A ballet about a princess with feathers.",
-    source: "Tchaikovsky’s Swan Lake",
+    star_for: :original("Tchaikovsky’s Swan Lake"),
     chapter: :ridges,
     musical_key: MusicalKey { home: 66, mode: :minor },
     tempo: 88,
@@ -100,7 +100,7 @@ pub const puzzles: List<Puzzle> = [
     id: "herb-garden",
     name: "Herb Garden",
     clue: "Parsley, sage, and two more.",
-    source: "Scarborough Fair",
+    star_for: :original("Scarborough Fair"),
     chapter: :ridges,
     musical_key: MusicalKey { home: 62, mode: :minor },
     tempo: 132,
@@ -113,7 +113,7 @@ pub const puzzles: List<Puzzle> = [
     id: "falling-blocks",
     name: "Falling Blocks",
     clue: "A Russian peddler’s song that became a video game’s.",
-    source: "Korobeiniki, the Tetris tune",
+    star_for: :original("Korobeiniki, the Tetris tune"),
     chapter: :ridges,
     musical_key: MusicalKey { home: 69, mode: :minor },
     tempo: 138,
@@ -126,7 +126,7 @@ pub const puzzles: List<Puzzle> = [
     id: "please-stand",
     name: "Please Stand",
     clue: "Britain and Liechtenstein both rise for it.",
-    source: "God Save the King",
+    star_for: :original("God Save the King"),
     chapter: :summits,
     musical_key: MusicalKey { home: 67, mode: :major },
     tempo: 100,
@@ -139,7 +139,7 @@ pub const puzzles: List<Puzzle> = [
     id: "the-notebook",
     name: "The Notebook",
     clue: "A dance from Anna Magdalena Bach’s music book.",
-    source: "Petzold’s Minuet in G",
+    star_for: :original("Petzold’s Minuet in G"),
     chapter: :summits,
     musical_key: MusicalKey { home: 67, mode: :major },
     tempo: 126,
@@ -155,7 +155,7 @@ pub const puzzles: List<Puzzle> = [
     id: "evergreen",
     name: "Evergreen",
     clue: "A Welsh carol with a lot of fa and la.",
-    source: "Deck the Halls",
+    star_for: :original("Deck the Halls"),
     chapter: :summits,
     musical_key: MusicalKey { home: 65, mode: :major },
     tempo: 144,
@@ -168,7 +168,7 @@ pub const puzzles: List<Puzzle> = [
     id: "long-river",
     name: "Long River",
     clue: "An old Italian air that a Czech river borrowed.",
-    source: "La Mantovana",
+    star_for: :original("La Mantovana"),
     chapter: :summits,
     musical_key: MusicalKey { home: 62, mode: :minor },
     tempo: 96,

@@ -1,4 +1,5 @@
-// A puzzle is a well-known tune that has been cut into tiles, shuffled and flipped.
+// A puzzle is a set of tiles and a bass line. In the twelve, the tiles are a well-known tune that
+// has been cut up, shuffled and flipped.
 import ../music/notation { Phrase }
 import ../music/scale { MusicalKey }
 import ../music/tile { Pose, Tile }
@@ -14,14 +15,17 @@ pub table Chapter | title: Str  | widest_join: Int | ends_at_home: Bool {
 // A tile in the tray: which of the tune's phrases it is, and how it has been flipped.
 pub data Dealt { phrase: Int, pose: Pose }
 
-// The player sees `name` and `clue` from the start, and `source` once they've made a tune.
+// A star is for rebuilding the tune that the tiles were cut from, whose name the player sees once
+// they've made any tune. Where there's no such tune, it's for flipping as few tiles as can be.
+pub type Feat = original(source: Text) | par(flips: Int)
+
 // `bass` and `phrases` are in the shorthand of music/notation.stet, and `tempo` is in beats a
 // minute. The first `head_start` phrases begin on the board, though they may have been flipped.
 pub data Puzzle {
   key id: Text,
   name: Text,
-  clue: Text,
-  source: Text,
+  clue: Text = "",
+  star_for: Feat,
   chapter: Chapter,
   musical_key: MusicalKey,
   tempo: Int,

@@ -10,18 +10,20 @@ import ./ridge { Skyline }
 pub view Congratulations() {
   live next = game.notes.next_unsolved(puzzles, game.puzzle_index)
 
-  if game.puzzle.is_original(game.board) {
-    <p class="origin">
-      <Icon name={icons.star}/>
-      " You’ve rebuilt the original: "
-      <strong>{game.puzzle.source}</strong>"."
-    </p>
-  } else {
-    <p class="origin">
-      "It keeps every rule, and it’s your own. The tiles were cut from a different one: "
-      <strong>{game.puzzle.source}</strong>
-      "."
-    </p>
+  if game.puzzle.star_for is :original(source) {
+    if game.puzzle.is_original(game.board) {
+      <p class="origin">
+        <Icon name={icons.star}/>
+        " You’ve rebuilt the original: "
+        <strong>{source}</strong>"."
+      </p>
+    } else {
+      <p class="origin">
+        "It keeps every rule, and it’s your own. The tiles were cut from a different one: "
+        <strong>{source}</strong>
+        "."
+      </p>
+    }
   }
   <div class="keepsakes">
     <button on.click={sharing.copy_link()}><Icon name={icons.link}/>"Copy link"</button>

@@ -1,0 +1,98 @@
+// Prints site/src/trails/seeds.txt. For each trail puzzle, it finds the first seed that makes one
+// fit for its trail, and that puzzle's par. That can take thousands of tries, which is too slow for
+// the page.
+import parallel
+import /site/src/music/scale
+import /site/src/music/tile { Tile, every_pose }
+import /site/src/puzzle/board { Board }
+import /site/src/puzzle/par { Placing }
+import /site/src/puzzle/rules { Rulebook }
+import /site/src/trails/composer
+import /site/src/trails/trail { Number, Trail, trail_length }
+
+fn are_alike(one: Tile, other: Tile) -> Bool {
+  every_pose.any(pose => one.in_pose(pose).notes == other.notes)
+}
+
+fn has_good_tiles(dealt: Board) -> Bool {
+  var moves = List<Int>()
+  for index, piece in dealt.pieces {
+    if dealt.pieces[..index].any(earlier => are_alike(earlier.tile, piece.tile)) { return false }
+    notes = piece.tile.notes
+    for i in 1..notes.size { moves.push(Int(notes[i].step) - notes[i - 1].step) }
+  }
+
+  2 * moves.count(steps => steps.abs() == 1) >= moves.size
+}
+
+// Of a tile's poses that sound the same, only the first is counted.
+fn is_repeat(placing: Placing, dealt: Board) -> Bool {
+  laid = dealt.pieces[placing.index].tile.in_pose(placing.pose)
+  every_pose.first_where(pose => laid.in_pose(pose).notes == laid.notes) != placing.pose
+}
+
+// Which tiles have been laid, as a bit for each, and where the melody has got to.
+data Stage { used: Int, last_pitch: Int? }
+
+// This can count too many, since two orders of tiles may happen to give the same notes.
+fn count_tunes(rulebook: Rulebook, dealt: Board) -> Int {
+  var ways_to = List.filled(dealt.beats, Map<Stage, Int>()), total = 0
+  ways_to[0][Stage { used: 0, last_pitch: none }] = 1
+  for beat in 0..dealt.beats {
+    reached = copy ways_to[beat]
+    if reached.size == 0 { continue }
+    for next in par.placings_at(rulebook, dealt, beat) {
+      if is_repeat(next, dealt) { continue }
+      for stage, ways in reached {
+        used = stage.used | (1 << next.index)
+        if used == stage.used or not next.joins(rulebook, stage.last_pitch) { continue }
+        if next.end < dealt.beats {
+          ways_to[next.end].get_or_insert(Stage { used, last_pitch: next.last_pitch }, 0) += ways
+        } else if not rulebook.ends_at_home or scale.is_home(next.last_pitch) {
+          total += ways
+        }
+      }
+    }
+  }
+
+  total
+}
+
+// Returns none if the puzzle isn't fit for the trail.
+fn par_if_fit(walked: Trail, rulebook: Rulebook, dealt: Board) -> Int? {
+  if not has_good_tiles(dealt) { return none }
+
+  // A puzzle with only a handful of tunes would be far harder than its neighbors.
+  tunes = count_tunes(rulebook, dealt)
+  if not (walked.most_tunes / 10 <= tunes <= walked.most_tunes) { return none }
+
+  // If every tile had to be flipped, any tune would earn the star.
+  for flips in 0..dealt.pieces.size {
+    if par.tune_within(rulebook, dealt, flips) is none { continue }
+    return if flips >= walked.least_par { flips } else { none }
+  }
+
+  none
+}
+
+fn scout(walked: Trail, number: Number) -> Text {
+  var seed = 0
+  loop {
+    draft = composer.compose(walked, number, seed, 0)
+    if par_if_fit(walked, draft.rulebook(), draft.empty_board()) is some(flips) {
+      return "{seed}:{flips}"
+    }
+
+    seed += 1
+  }
+}
+
+fn main() -> u8 {
+  for walked in Trail.all {
+    found = parallel.filled_by(trail_length, i => scout(walked, i + 1))
+    for line in found.chunks(20) { Console.print(line.join(" ")) }
+    Console.print("")
+  }
+
+  0
+}

@@ -44,15 +44,35 @@ pub fn Notebook.tunes(self, played: Puzzle) -> List<Board> {
   boards.filter(tune => rules.is_accepted(played.rulebook(), tune))
 }
 
+// The tunes as they're shown. One that was made again for the star keeps its place.
+pub fn Notebook.collection(self, played: Puzzle) -> List<Board> {
+  var shown = List<Board>()
+  for tune in @tunes(played) {
+    first_try = if played.earns_star(tune) {
+      shown.find_where(other => other.melody() == tune.melody() and not played.earns_star(other))
+    } else {
+      none
+    }
+
+    if first_try is some(place) { shown[place] = tune } else { shown.push(tune) }
+  }
+
+  shown
+}
+
 spec fn Notebook.written_tunes(self, id: Str) -> [Text] {
   entry = @entries.get(id) else return []
   entry.tunes
 }
 
-// Keeps a board to come back to, and adds it to the tunes if it's accepted and sounds new.
+// Keeps a board to come back to, and adds it to the tunes if it's accepted and sounds new. The same
+// notes can sometimes be made with fewer flips, so they're added again if that earns the star.
 pub fn Notebook.write_down(edit self, played: Puzzle, arranged: Board) {
   spec earlier = old @written_tunes(played.id)
-  spec was_made = any tune in old @tunes(played) { tune.melody() == arranged.melody() }
+  spec was_made = any tune in old @tunes(played) {
+    tune.melody() == arranged.melody()
+      and if played.earns_star(arranged) { played.earns_star(tune) }
+  }
 
   // No finished tune is ever lost, and no other puzzle is touched.
   claim every id, entry in old @entries {
@@ -72,8 +92,11 @@ pub fn Notebook.write_down(edit self, played: Puzzle, arranged: Board) {
       earlier
     }
 
-  is_new_tune = rules.is_accepted(played.rulebook(), arranged)
-    and not @tunes(played).any(tune => tune.melody() == arranged.melody())
+  is_new_tune = rules.is_accepted(played.rulebook(), arranged) and not @tunes(played).any(tune => {
+    tune.melody() == arranged.melody()
+      and (played.earns_star(tune) or not played.earns_star(arranged))
+  })
+
   @last_played = played.id
   @was_damaged = false
   edit entry = @entries.get_or_insert(played.id, Entry {})
@@ -81,12 +104,12 @@ pub fn Notebook.write_down(edit self, played: Puzzle, arranged: Board) {
   if is_new_tune { entry.tunes.push(layout.of(arranged)) }
 }
 
-pub type Standing = unsolved | solved | original_found
+pub type Standing = unsolved | solved | starred
 
 pub fn Notebook.standing(self, played: Puzzle) -> Standing {
   tunes = @tunes(played)
   if tunes.is_empty() { return :unsolved }
-  if tunes.any(tune => played.is_original(tune)) { :original_found } else { :solved }
+  if tunes.any(tune => played.earns_star(tune)) { :starred } else { :solved }
 }
 
 // The place of the next puzzle that has no tune yet, going round to the start if need be.

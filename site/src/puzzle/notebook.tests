@@ -1,3 +1,4 @@
+import ../trails/atlas
 import ./board { Spot }
 import ./catalog { puzzles }
 
@@ -36,5 +37,44 @@ test "another ending makes a new tune, and only the original's sound earns the s
   expect notes.tunes(first) == [own] and notes.standing(first) == :solved
   notes.write_down(first, first.original_board())
   expect notes.tunes(first) == [own, first.original_board()]
-  expect notes.standing(first) == :original_found and notes.standing(puzzles[1]) == :unsolved
+  expect notes.standing(first) == :starred and notes.standing(puzzles[1]) == :unsolved
+}
+
+// Boards of Easy 12, whose par is 1. The first two have the same notes, cut up differently.
+table Attempt           | tiles: Str {
+  at_par                | "0aa-0oh-0ec-1if"
+  same_over_par         | "0aa-0oh-3kg-1ec"
+  other_over_par        | "0aa-0ec-2gb-1kc"
+  one_flip_with_a_clash | "0ab-0oh-0ec-1if"
+  one_flip_in_the_tray  | "0-0-0-1"
+}
+
+fn after(attempts: [Attempt]) -> Notebook {
+  played = atlas.puzzle_at(:easy, 12)
+  var notes = Notebook {}
+  for attempt in attempts {
+    notes.write_down(played, layout.read_board(played, attempt.tiles) else panic("bad layout"))
+  }
+
+  notes
+}
+
+test "par earns the star though the same notes were collected before, and they keep their place" {
+  played = atlas.puzzle_at(:easy, 12)
+  expect after([:same_over_par, :other_over_par]).standing(played) == :solved
+  notes = after([:same_over_par, :other_over_par, :at_par])
+  expect notes.standing(played) == :starred
+  expect notes.collection(played).map(layout.of)
+    == [Attempt.at_par.tiles, Attempt.other_over_par.tiles]
+}
+
+test "in any order of play, only par earns the star, and each tune is shown once" (
+  attempts: List<Attempt>,
+) {
+  (played, notes) = (atlas.puzzle_at(:easy, 12), after(attempts))
+  was_made = [attempts.has(:at_par) or attempts.has(:same_over_par), attempts.has(:other_over_par)]
+  expect notes.collection(played).size == was_made.count(made => made)
+  expect (notes.standing(played) == :unsolved) == not was_made.has(true)
+  expect (notes.standing(played) == :starred) == attempts.has(:at_par)
+  expect notes.collection(played).any(tune => played.earns_star(tune)) == attempts.has(:at_par)
 }

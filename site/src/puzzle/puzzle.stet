@@ -4,6 +4,7 @@ import ../music/notation { Phrase }
 import ../music/scale { MusicalKey }
 import ../music/tile { Pose, Tile }
 import ./board { Board, Spot }
+import ./flips
 import ./rules { Meter, Rulebook }
 
 pub table Chapter | title: Str  | widest_join: Int | ends_at_home: Bool {
@@ -89,4 +90,15 @@ pub fn Puzzle.is_original(self, made: Board) -> Bool {
   }
 
   made.melody() == @original_board().melody()
+}
+
+// Whether an accepted tune earns the star.
+pub fn Puzzle.earns_star(self, made: Board) -> Bool {
+  claim if @star_for is :par(stated) { result == (flips.count(@empty_board(), made) == stated) }
+  claim if @star_for is :original(_) { result == @is_original(made) }
+
+  match @star_for {
+    :original(_) => @is_original(made)
+    :par(stated) => flips.count(@empty_board(), made) == stated
+  }
 }

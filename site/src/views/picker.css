@@ -21,7 +21,7 @@ h3 small { margin-left: 0.6rem; font-weight: 400; color: #b9bde0; }
 .puzzle-card[aria-current="true"] { box-shadow: 0 0 0 2px var(--primary); }
 .puzzle-card small { display: flex; align-items: center; gap: 0.3rem; color: #b9bde0; }
 .standing-solved small { color: var(--good); }
-.standing-original_found small { color: #ffd966; }
+.standing-starred small { color: #ffd966; }
 
 @media (width < 40rem) {
   .cards { grid-template-columns: repeat(2, minmax(0, 1fr)); }

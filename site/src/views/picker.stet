@@ -53,14 +53,14 @@ view Card(listed: Puzzle, is_open: Bool, on.pick) {
       match @standing {
         :unsolved => "{listed.deal.size} tiles"
         :solved => { <Icon name={icons.check}/>"Tune made" }
-        :original_found => { <Icon name={icons.star}/>"Original found" }
+        :starred => { <Icon name={icons.star}/>"Original found" }
       }
     </small>
   </button>
 }
 
 table standing_text(standing: Standing) -> Str {
-  :unsolved       => "not yet solved"
-  :solved         => "tune made"
-  :original_found => "original found"
+  :unsolved => "not yet solved"
+  :solved   => "tune made"
+  :starred  => "original found"
 }

@@ -30,7 +30,7 @@ view Page() {
   <div class="page dark" on.keydown={press_key(event)}>
     <Masthead/>
     <main class="workbench">
-      <div class="play-area" key={game.puzzle_index}>
+      <div class="play-area" key={game.puzzle.id}>
         <div class="puzzle-bar">
           <hgroup class="puzzle-title">
             <h2>{game.puzzle.name}</h2>
@@ -64,7 +64,10 @@ view Masthead() {
     <p class="wide-only">"Flip and slide the tiles until they make a tune."</p>
     <button on.click={@is_picking = true}>
       <Icon name={icons.layout_grid}/>
-      "Puzzle {game.puzzle_index + 1} of {catalog.puzzles.size}"
+      match game.place {
+        :twelve(index) => "Puzzle {index + 1} of {catalog.puzzles.size}"
+        :trail(_, _) => "{game.puzzle.name}"
+      }
     </button>
     <button
       class="icon"

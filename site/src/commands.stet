@@ -6,6 +6,7 @@ import ./hand
 import ./music/scale { highest_pitch, lowest_pitch }
 import ./player
 import ./puzzle/board { Board }
+import ./puzzle/catalog { Place }
 import ./puzzle/hints
 import ./words
 
@@ -83,10 +84,10 @@ fn give_hint() {
   toasts.show("The {words.tile_name(hint.index)} fits like this at {place}.", duration: 3s)
 }
 
-pub fn open_puzzle(index: Int) {
+pub fn open_puzzle(place: Place) {
   hand.abandon_drag()
   player.stop()
-  game.open(index)
+  game.open(place)
 }
 
 pub fn bring_back(tune: Board) {

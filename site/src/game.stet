@@ -4,7 +4,7 @@ import extra/undo
 import widgets/toasts
 import ./music/tile { Flip }
 import ./puzzle/board { Board, Piece, Spot }
-import ./puzzle/catalog
+import ./puzzle/catalog { Place }
 import ./puzzle/hints { Hint }
 import ./puzzle/layout
 import ./puzzle/moves { Direction }
@@ -32,8 +32,8 @@ task report_damage {
 
 // Each tab has a board of its own, so another tab's play never moves a tile under the player's
 // hand.
-pub var puzzle_index = catalog.find(@notes.last_played) else 0
-var settled = @notes.working_board(catalog.puzzles[@puzzle_index])
+pub var place = catalog.find(@notes.last_played) else Place.twelve(0)
+var settled = @notes.working_board(catalog.at(@place))
 pub var history = undo.History<Board>.new()
 
 // The tile that the tools act on.
@@ -48,7 +48,7 @@ var drag: Drag? = none
 pub live board = if @drag is some(held) { held.dropped(@selected) } else { @settled }
 pub live is_dragging = @drag is not none
 
-pub live puzzle = catalog.puzzles[@puzzle_index]
+pub live puzzle = catalog.at(@place)
 pub live rulebook = @puzzle.rulebook()
 pub live complaints = rules.complaints(@rulebook, @board)
 pub live is_accepted = rules.is_accepted(@rulebook, @board)
@@ -93,11 +93,11 @@ fn save() {
   @saved.change(it => it.write_down(played, arranged))
 }
 
-pub fn open(index: Int) {
-  if index == @puzzle_index { return }
+pub fn open(chosen: Place) {
+  if chosen == @place { return }
   @drag = none
   @selected = 0
-  @puzzle_index = index
+  @place = chosen
   @settled = @notes.working_board(@puzzle)
   @history.clear()
   save()

@@ -52,6 +52,11 @@ pub fn finish_first_puzzle(tab: BrowserTab) {
   click_all(tab, ["Teal tile", "Upside down", "Lay down", "Lower"])
 }
 
+// No puzzle needs more hints than it has tiles.
+pub fn finish_by_hints(tab: BrowserTab) {
+  for _ in 0..tab.count(css(".slot")) { tab.press("h") }
+}
+
 pub fn open_puzzle(tab: BrowserTab, name: Str) {
   tab.click(css(".masthead button:first-of-type"))
   tab.click(css(".puzzle-card strong", text: name))
@@ -59,9 +64,17 @@ pub fn open_puzzle(tab: BrowserTab, name: Str) {
 
 // Opens a puzzle with its tiles in a layout, as if they had been left that way on an earlier visit.
 pub fn load_board(tab: BrowserTab, index: Int, tiles: Str) {
-  id = puzzles[index].id
+  load_board_of(tab, puzzles[index].id, tiles)
+}
+
+pub fn load_board_of(tab: BrowserTab, id: Str, tiles: Str) {
   saved = `{"last_played":"ID","entries":{"ID":{"working":"TILES","tunes":[]}}}`
   tab.store(:unsent, "turn-the-tune-over", saved.replace("ID", id).replace("TILES", tiles))
+  tab.reload()
+}
+
+pub fn load_notes(tab: BrowserTab, notes: Notebook) {
+  tab.store(:unsent, "turn-the-tune-over", json.encode(notes))
   tab.reload()
 }
 

@@ -5,7 +5,7 @@ import widgets/toasts
 import ./game
 import ./player
 import ./puzzle/board { Board }
-import ./puzzle/catalog
+import ./puzzle/catalog { Place }
 import ./puzzle/layout
 import ./puzzle/rules
 import ./sound/recording
@@ -39,8 +39,8 @@ pub action download() {
 
 task open_link {
   id = router.query("puzzle") else return
-  if read_link(id, router.query("tiles") else "") is some((index, tune)) {
-    game.open(index)
+  if read_link(id, router.query("tiles") else "") is some((place, tune)) {
+    game.open(place)
     @gift = tune
   } else {
     toasts.show("That link doesn’t hold a whole tune. It may have been cut short.", kind: :error)
@@ -48,15 +48,15 @@ task open_link {
   }
 }
 
-fn read_link(id: Str, tiles: Str) -> (Int, Board)? {
-  claim if result is some((index, tune)) {
-    catalog.puzzles[index].id == id and rules.is_accepted(catalog.puzzles[index].rulebook(), tune)
+fn read_link(id: Str, tiles: Str) -> (Place, Board)? {
+  claim if result is some((place, tune)) {
+    catalog.at(place).id == id and rules.is_accepted(catalog.at(place).rulebook(), tune)
   }
 
-  index = try catalog.find(id)
-  tune = try layout.read_board(catalog.puzzles[index], tiles)
-  if not rules.is_accepted(catalog.puzzles[index].rulebook(), tune) { return none }
-  (index, tune)
+  place = try catalog.find(id)
+  tune = try layout.read_board(catalog.at(place), tiles)
+  if not rules.is_accepted(catalog.at(place).rulebook(), tune) { return none }
+  (place, tune)
 }
 
 // The address is cleared too, so that a reload doesn't bring the gift back.

@@ -136,7 +136,7 @@ test "a link that has already been sent still holds the same tune" {
       "GABcdefgabCD"[note.pitch + 3..note.pitch + 4] + "-".repeat(note.length - 1)
     })
 
-    expect found == index and heard.join("") == written
+    expect found == :twelve(index) and heard.join("") == written
     expect model.read_tune(index, tiles).is_finished()
   }
 }

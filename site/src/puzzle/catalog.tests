@@ -31,8 +31,20 @@ test "each phrase is dealt once, out of order, and no puzzle opens solved" {
 }
 
 test "each puzzle is found by its own id" {
-  for index, listed in puzzles { expect find(listed.id) == index }
+  for index, listed in puzzles { expect find(listed.id) == Place.twelve(index) }
   expect find("nowhere") is none
+}
+
+test "each trail puzzle is found by its own id, and by no other spelling" {
+  for walked in Trail.all {
+    for number in 1..=999 {
+      expect find(at(:trail(walked, number)).id) == Place.trail(walked, number)
+    }
+  }
+
+  for id in ["hard-0", "hard-1000", "hard-037", "hard-+37", "hard--3", "Hard-37", "hard-", "hard"] {
+    expect find(id) is none
+  }
 }
 
 test "the first puzzle opens with two tiles laid, and one flip mends the second" {

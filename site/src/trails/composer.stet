@@ -135,7 +135,7 @@ pub fn compose(walked: Trail, number: Number, seed: Int, par: Int) -> Puzzle {
   for beats in shape.lengths { phrases.push(phrase(edit rng, shape.meter, beats)) }
   rng.shuffle(edit phrases)
   Puzzle {
-    id: "{walked.name}-{number}",
+    id: walked.id_of(number),
     name: "{walked.title} {number}",
     star_for: :par(par),
     chapter: walked.chapter,

@@ -10,3 +10,8 @@ pub table Trail | title: Str | chapter: Chapter | least_par: Int | most_tunes: I
 pub const trail_length = 999
 
 pub type Number = Int where 1 <= it <= trail_length
+
+// What a puzzle is called in saves and links.
+pub fn Trail.id_of(self, number: Number) -> Text { "{@name}-{number}" }
+
+pub fn read_number(digits: Str) -> Number? { Number.of(try digits.parse_digits(10)) }

@@ -3,28 +3,32 @@ import icons { Icon }
 import ../commands
 import ../game
 import ../player
-import ../puzzle/catalog { puzzles }
 import ../sharing
+import ../trails/progress
 import ./ridge { Skyline }
 
 pub view Congratulations() {
-  live next = game.notes.next_unsolved(puzzles, game.puzzle_index)
+  live next = progress.next_place(game.notes, game.place)
 
-  if game.puzzle.star_for is :original(source) {
-    if game.puzzle.is_original(game.board) {
-      <p class="origin">
+  <p class="origin">
+    match (game.puzzle.star_for, game.puzzle.earns_star(game.board)) {
+      (:original(source), true) => {
         <Icon name={icons.star}/>
         " You’ve rebuilt the original: "
         <strong>{source}</strong>"."
-      </p>
-    } else {
-      <p class="origin">
+      }
+      (:original(source), false) => {
         "It keeps every rule, and it’s your own. The tiles were cut from a different one: "
         <strong>{source}</strong>
         "."
-      </p>
+      }
+      (:par(_), true) => {
+        <Icon name={icons.star}/>
+        " You’ve finished at par, and earned the star."
+      }
+      (:par(_), false) => "It keeps every rule, and it’s your own. Fewer flips would earn a star."
     }
-  }
+  </p>
   <div class="keepsakes">
     <button on.click={sharing.copy_link()}><Icon name={icons.link}/>"Copy link"</button>
     <button aria-busy={sharing.download.running} on.click={sharing.download()}>
@@ -32,44 +36,56 @@ pub view Congratulations() {
       "Save sound"
     </button>
   </div>
-  if @next is some(index) {
-    <button class="primary" on.click={commands.open_puzzle(index)}>
+  if @next is some(place) {
+    <button class="primary" on.click={commands.open_puzzle(place)}>
       "Next puzzle"
       <Icon name={icons.arrow_right}/>
     </button>
   } else {
-    <p class="origin">"Every other puzzle is solved, too. Each has many more tunes in it."</p>
+    <p class="origin">
+      "Every other puzzle on this trail is solved, too. Each has many more tunes in it."
+    </p>
   }
 }
 
 // The tunes that have been made from this puzzle's tiles.
 pub view Collection() {
-  live tunes = game.notes.tunes(game.puzzle)
-  live has_original = @tunes.any(tune => game.puzzle.is_original(tune))
+  live tunes = game.notes.collection(game.puzzle)
+  live has_star = @tunes.any(tune => game.puzzle.earns_star(tune))
+  live feat = if game.puzzle.star_for is :par(_) { "at par" } else { "the original" }
 
   if @tunes.is_empty() { return }
   <section class="panel" aria-label="Your tunes">
     <h3>"You’ve made {@tunes.size.with_noun("tune", "tunes")} from these tiles"</h3>
     <div class="tunes">
       for i, tune in @tunes key i {
-        is_original = game.puzzle.is_original(tune)
+        is_starred = game.puzzle.earns_star(tune)
         <button
           class="plain tune"
-          aria-label={if is_original { "Tune {i + 1}, the original" } else { "Tune {i + 1}" }}
+          aria-label={if is_starred { "Tune {i + 1}, {@feat}" } else { "Tune {i + 1}" }}
           aria-pressed={tune.melody() == game.board.melody()}
           on.click={commands.bring_back(tune)}
         >
           <Skyline drawn={tune}/>
-          if is_original { <span class="star"><Icon name={icons.star}/></span> }
+          if is_starred { <span class="star"><Icon name={icons.star}/></span> }
         </button>
       }
     </div>
-    if not @has_original {
-      <p class="origin">"For a star, rebuild the original by ear."</p>
+    match game.puzzle.star_for {
+      :original(_) => {
+        if not @has_star {
+          <p class="origin">"For a star, rebuild the original by ear."</p>
+        }
+        <button on.click={player.recite_or_stop(game.puzzle.original_board())}>
+          <Icon name={if player.is_reciting { icons.square } else { icons.ear }}/>
+          if player.is_reciting { "Stop the original" } else { "Hear the original" }
+        </button>
+      }
+      :par(flips) => if not @has_star {
+        <p class="origin">
+          "For a star, finish with only {flips.with_noun("tile", "tiles")} flipped."
+        </p>
+      }
     }
-    <button on.click={player.recite_or_stop(game.puzzle.original_board())}>
-      <Icon name={if player.is_reciting { icons.square } else { icons.ear }}/>
-      if player.is_reciting { "Stop the original" } else { "Hear the original" }
-    </button>
   </section>
 }

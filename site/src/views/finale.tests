@@ -1,5 +1,5 @@
 import test_tabs { css, open_tab }
-import ../helpers { click_all, drawn_at, finish_first_puzzle, saved_layout, teal }
+import ../helpers { click_all, drawn_at, finish_first_puzzle, load_board_of, saved_layout, teal }
 
 with test_tabs
 
@@ -62,4 +62,20 @@ test "a long collection is listed in full, and each button brings back its own t
     tab.click("Tune {i + 1}")
     expect saved_layout(tab, 0) == tiles
   }
+}
+
+test "a tune over par is celebrated and collected, and the same notes at par then earn the star" {
+  tab = open_tab("/")
+  load_board_of(tab, "easy-12", "0ab-0oh-3kg-1ec")
+  tab.click("Lower")
+  expect tab.is_visible("That’s a tune!") and tab.count(css(".dawn")) == 1
+  expect tab.count(css(".complaint")) == 0 and not tab.has_text(css("main"), "original")
+  expect tab.has_text(css(".accepted"), "Fewer flips would earn a star.")
+  expect tab.is_visible("Tune 1") and tab.is_visible("For a star, finish with only 1 tile flipped.")
+
+  click_all(tab, ["Violet tile", "Earlier", "Backward", "Upside down"])
+  click_all(tab, ["Lower", "Lower", "Lower", "Lower", "Lime tile", "Higher", "Higher", "Higher"])
+  expect tab.has_text(css(".accepted"), "You’ve finished at par, and earned the star.")
+  expect tab.count(css(".tune")) == 1 and tab.is_visible("Tune 1, at par")
+  expect not tab.has_text(css("main"), "original") and not tab.has_text(css("main"), "a star")
 }

@@ -6,7 +6,7 @@ import ../game
 
 // Talks the player through the first puzzle, until they've solved it.
 pub view Coach() {
-  if game.puzzle_index != 0 or game.notes.standing(game.puzzle) != :unsolved { return }
+  if game.place != :twelve(0) or game.notes.standing(game.puzzle) != :unsolved { return }
   <p class="coach">
     <Icon name={icons.sparkles}/>
     if game.board == game.puzzle.opening_board() and game.selected == 0 {

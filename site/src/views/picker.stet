@@ -24,9 +24,9 @@ pub view Picker(on.close) {
           for index, listed in puzzles if listed.chapter == chapter {
             <Card
               listed={listed}
-              is_open={index == game.puzzle_index}
+              is_open={game.place == :twelve(index)}
               on.pick={
-                commands.open_puzzle(index)
+                commands.open_puzzle(:twelve(index))
                 on.close()
               }
             />

@@ -1,0 +1,53 @@
+// How far the player has got along a trail, and where they go next.
+import ../puzzle/catalog { Place, puzzles }
+import ../puzzle/notebook { Notebook, Standing }
+import ./atlas
+import ./trail { Number, Trail, trail_length }
+
+fn standing_at(notes: Notebook, walked: Trail, number: Number) -> Standing {
+  // Most puzzles have no tunes to judge, and needn't be composed.
+  entry = notes.entries.get(walked.id_of(number)) else return :unsolved
+  if entry.tunes.is_empty() { return :unsolved }
+  notes.standing(atlas.puzzle_at(walked, number))
+}
+
+// A puzzle that has its star counts as solved too.
+pub data Tally { solved: Int, stars: Int }
+
+pub fn tally(notes: Notebook, walked: Trail) -> Tally {
+  standings = List.filled_by(trail_length, i => standing_at(notes, walked, i + 1))
+  Tally {
+    solved: standings.count(standing => standing != :unsolved),
+    stars: standings.count(standing => standing == :starred),
+  }
+}
+
+// The lowest unsolved number from `low` to `high`.
+fn first_unsolved(notes: Notebook, walked: Trail, low: Int, high: Int) -> Number? {
+  require low >= 1 and high <= trail_length
+
+  for number in low..high + 1 {
+    if standing_at(notes, walked, number) == :unsolved { return number }
+  }
+
+  none
+}
+
+// Where choosing a trail leads.
+pub fn trailhead(notes: Notebook, walked: Trail) -> Place {
+  :trail(walked, first_unsolved(notes, walked, 1, trail_length) else 1)
+}
+
+// Where to go from a puzzle that has just been finished.
+pub fn next_place(notes: Notebook, finished: Place) -> Place? {
+  match finished {
+    :twelve(index) => {
+      next = notes.next_unsolved(puzzles, index) else return trailhead(notes, :easy)
+      Place.twelve(next)
+    }
+    :trail(walked, number) => {
+      further = first_unsolved(notes, walked, number + 1, trail_length)
+      Place.trail(walked, further else try first_unsolved(notes, walked, 1, number - 1))
+    }
+  }
+}

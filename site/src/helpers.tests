@@ -57,8 +57,26 @@ pub fn finish_by_hints(tab: BrowserTab) {
   for _ in 0..tab.count(css(".slot")) { tab.press("h") }
 }
 
+pub fn open_list(tab: BrowserTab) { tab.click(css(".masthead button:first-of-type")) }
+
+pub fn open_number(tab: BrowserTab, trail: Str, typed: Str) {
+  open_list(tab)
+  tab.type("{trail} number", typed)
+  tab.click("Open {trail} number")
+}
+
+// What the list of puzzles says about Easy, Medium and Hard.
+pub fn tallies(tab: BrowserTab) -> List<Text> {
+  open_list(tab)
+  listed = tab.texts(css(".trail small"))
+  tab.click("Close")
+  listed
+}
+
+pub const untouched = "0 solved, 0 stars"
+
 pub fn open_puzzle(tab: BrowserTab, name: Str) {
-  tab.click(css(".masthead button:first-of-type"))
+  open_list(tab)
   tab.click(css(".puzzle-card strong", text: name))
 }
 

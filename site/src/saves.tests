@@ -1,9 +1,12 @@
 // What the page makes of a save that has been damaged.
 import json
 import test_tabs { BrowserTab, TabStorageArea, css, open_tab }
-import ./helpers { QuietSpeaker, open_puzzle }
+import ./helpers { QuietSpeaker, open_list, open_puzzle, tallies, untouched }
+import ./puzzle/helpers as boards
+import ./puzzle/layout
 import ./puzzle/notebook { Notebook }
 import ./sound/speaker { Speaker }
+import ./trails/atlas
 
 with test_tabs, Speaker = QuietSpeaker {}
 
@@ -35,6 +38,15 @@ test "one damaged entry loses nothing else, and the next move mends the save" {
   tab.reload()
   expect not tab.is_visible(warning)
   tab.click("Puzzle 4 of 12")
+  expect tab.is_visible("First Light, original found")
+}
+
+test "a damaged entry for a trail puzzle loses no other star" {
+  save = `{"entries":{"first-light":{"tunes":["0ee-0md-0af-0id"]},"medium-2":{"tunes":["TILES"]},"easy-1":{"tunes":7}}}`
+  tiles = layout.of(boards.at_par(atlas.puzzle_at(:medium, 2)))
+  tab = open_with(each(areas), save.replace("TILES", tiles))
+  expect tab.is_visible(warning) and tallies(tab) == [untouched, "1 solved, 1 star", untouched]
+  open_list(tab)
   expect tab.is_visible("First Light, original found")
 }
 

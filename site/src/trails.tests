@@ -1,6 +1,8 @@
 // Plays the trails in the page.
 import test_tabs { becomes_true, css, open_tab }
-import ./helpers { QuietSpeaker, finish_by_hints, load_board_of, load_notes }
+import ./helpers {
+  QuietSpeaker, finish_by_hints, load_board_of, load_notes, open_number, tallies, untouched,
+}
 import ./puzzle/catalog { puzzles }
 import ./puzzle/helpers as boards
 import ./puzzle/layout
@@ -47,6 +49,7 @@ test "a trail's link offers a friend the tune, and earns them nothing" {
   expect friend.has_text(css("dialog"), "“Hard 37”") and friend.is_visible("Listen")
   friend.click("Make my own")
   expect friend.texts(css("h2")) == ["Hard 37"] and friend.count(css(".laid, .tune")) == 0
+  expect tallies(friend) == [untouched, untouched, untouched]
 
   for id in ["hard-0", "hard-1000", "hard-037"] {
     friend.visit("/?puzzle={id}&tiles={tiles}")
@@ -65,4 +68,15 @@ test "a trail's tune is saved as a sound file, at its own tempo" {
 
   // It's twice through 24 beats at 136 to the minute, and then a second and a half.
   expect (F64(tab.downloads()[0].body.size - 44) / 88200.0 - 22.68).abs() < 0.01
+}
+
+test "two tabs that play a trail by turns pool their progress, and neither loses the other's star" {
+  (tab, other) = (open_tab("/"), open_tab("/"))
+  load_board_of(tab, "easy-12", "0ab-0oh-0ec-1if")
+  load_board_of(other, "easy-12", "0ab-0oh-3kg-1ec")
+  for each_tab in each([tab, other], [other, tab]) { each_tab.click("Lower") }
+  for each_tab in [tab, other] {
+    expect each_tab.count(css(".tune")) == 1 and each_tab.is_visible("Tune 1, at par")
+    expect tallies(each_tab) == ["1 solved, 1 star", untouched, untouched]
+  }
 }

@@ -8,6 +8,8 @@
   --panel: #171b3d;
   --good: #7fe3b0;
   --bad: #ff6b6b;
+  /* These mark a tile that counts as flipped. */
+  --stripes: repeating-linear-gradient(135deg, #ffffff60 0 1.5px, transparent 1.5px 7px);
   /* The height of one step of the scale on the board. */
   --row: clamp(18px, min((100dvh - 350px) / 15, 5.4vw), 38px);
   background: #0b0d24;

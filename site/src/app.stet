@@ -12,6 +12,7 @@ import ./views/finale { Collection }
 import ./views/gift { Gift }
 import ./views/help { Coach, Help }
 import ./views/picker { Picker }
+import ./views/scorecard { Scorecard }
 import ./views/stage { Stage }
 import ./views/tools { BoardTools, TileTools }
 import ./views/tray { Tray }
@@ -34,8 +35,9 @@ view Page() {
         <div class="puzzle-bar">
           <hgroup class="puzzle-title">
             <h2>{game.puzzle.name}</h2>
-            <p>{game.puzzle.clue}</p>
+            if not game.puzzle.clue.is_empty() { <p>{game.puzzle.clue}</p> }
           </hgroup>
+          if game.puzzle.star_for is :par(par) { <Scorecard par={par}/> }
           <BoardTools/>
         </div>
         <Stage/>

@@ -25,6 +25,12 @@ test "keys don't reach the board from behind the help" {
   expect tab.is_enabled("Undo")
 }
 
+test "the help explains par" {
+  tab = open_tab("/")
+  tab.click("How to play")
+  expect tab.has_text(css("dialog"), "par, which is the fewest flipped tiles that can make a tune")
+}
+
 test "the biggest puzzle fits a small phone" {
   tab = open_tab("/")
   tab.resize(340, 700)

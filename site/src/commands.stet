@@ -23,6 +23,7 @@ pub table Command | label: Str     | keys: Str {
   mute            | "Mute"         | "m"
   hint            | "Hint"         | "h"
   clear           | "Clear"        | "c"
+  start_over      | "Start over"   | "s"
   undo            | "Undo"         | "mod+z"
   redo            | "Redo"         | "mod+shift+z"
 }
@@ -46,6 +47,7 @@ pub fn is_available(command: Command) -> Bool {
     :lay_down => piece.spot is none
     :take_back => piece.spot is not none
     :clear => game.board.pieces.any(other => other.spot is not none)
+    :start_over => game.has_par and game.board != game.dealt
     :hint => not game.is_accepted
     :undo => game.history.can_undo()
     :redo => game.history.can_redo()
@@ -67,6 +69,7 @@ pub fn run(command: Command) {
     :lay_down => game.lay_down()
     :take_back => game.take_back()
     :clear => game.clear()
+    :start_over => game.replace_board(game.dealt)
     :hint => give_hint()
     :undo => game.step_back()
     :redo => game.step_forward()

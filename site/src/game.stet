@@ -5,6 +5,7 @@ import widgets/toasts
 import ./music/tile { Flip }
 import ./puzzle/board { Board, Piece, Spot }
 import ./puzzle/catalog { Place }
+import ./puzzle/flips
 import ./puzzle/hints { Hint }
 import ./puzzle/layout
 import ./puzzle/moves { Direction }
@@ -54,6 +55,10 @@ pub live complaints = rules.complaints(@rulebook, @board)
 pub live is_accepted = rules.is_accepted(@rulebook, @board)
 pub live selected_piece: Piece = @board.pieces[@selected]
 
+pub live dealt = @puzzle.empty_board()
+pub live has_par = @puzzle.star_for is :par(_)
+pub live flip_count = flips.count(@dealt, @board)
+
 // Whatever the player does, the board holds this puzzle's tiles, and would come back from a save.
 tested claim layout.read_board(@puzzle, layout.of(@settled)) == @settled
 
@@ -66,6 +71,9 @@ fn Drag.dropped(self, index: Int) -> Board {
 
   shown
 }
+
+// Flipped tiles are pointed out only where they count.
+pub fn shows_flipped(index: Int) -> Bool { @has_par and flips.is_flipped(@dealt, @board, index) }
 
 pub fn select(index: Int) {
   if not @is_dragging { @selected = index }

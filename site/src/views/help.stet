@@ -28,7 +28,7 @@ pub view Help(on.close) {
       </button>
     </header>
     <p>
-      "Each tile is a scrap of a well-known tune, drawn as a ridge. Higher notes are higher up, and "
+      "Each tile is a scrap of melody, drawn as a ridge. Higher notes are higher up, and "
       "longer notes are wider. The faint lines in the sky are one step apart."
     </p>
     <ul>
@@ -39,7 +39,15 @@ pub view Help(on.close) {
     </ul>
     <p>
       "Any tune that fills the bars and keeps the rules wins, and each puzzle has many. "
-      "Rebuilding the original earns a star."
+      "In the first twelve, rebuilding the well-known original earns a star."
+    </p>
+    <p>
+      "On the trails, the star is for finishing at "
+      <b>"par"</b>
+      ", which is the fewest flipped tiles that can make a tune. A tile counts as flipped, and is "
+      "striped, while it differs from how it was dealt. "
+      <b>"Start over"</b>
+      " puts them all back."
     </p>
     <h3>"Keys"</h3>
     <shortcuts.Sheet commands={commands.key_bindings} class="keys"/>

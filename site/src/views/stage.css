@@ -164,6 +164,9 @@
 .dawn .tile[aria-pressed="true"] { box-shadow: 0 0 0 1px #ffffff70; }
 .dawn .ring:not(.lit), .dawn .guides { opacity: 0; }
 
+/* The stripes outlast the dawn, since the player may go on to try for fewer flips. */
+.tile.flipped { background-image: var(--stripes); }
+
 /* A phone that's held sideways, as in style.css. */
 @media (width >= 35rem) and (height < 32rem) {
   .stage { --edge: 1rem; grid-area: stage; align-self: start; }

@@ -70,7 +70,9 @@ view LaidTile(index: Int, laid: Tile, spot: Spot) {
   >
     <button
       class="plain tile"
+      class.flipped={game.shows_flipped(index)}
       aria-label="{words.tile_name(index)} at {words.beat_name(game.rulebook.meter, spot.beat)}"
+      aria-description={if game.shows_flipped(index) { "Flipped" } else { none }}
       aria-pressed={game.selected == index}
       style.--tile-rows={laid.height + 1}
       on.pointerdown={hand.press(index, event)}

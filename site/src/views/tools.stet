@@ -44,7 +44,7 @@ pub view BoardTools() {
   </div>
 }
 
-view Tool(command: Command, children: view(), ...button) {
+pub view Tool(command: Command, children: view(), ...button) {
   <button disabled={not commands.is_available(command)} on.click={commands.run(command)} ...>
     children()
     {command.label}

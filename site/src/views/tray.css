@@ -25,6 +25,7 @@
 }
 
 .slot[aria-pressed="true"] { box-shadow: 0 0 0 2px white, 0 0 18px var(--tile); }
+.slot.flipped { background-image: var(--stripes); }
 .slot.is-laid { opacity: 0.22; box-shadow: none; border: 1px dashed var(--tile); cursor: pointer; }
 
 .carried {

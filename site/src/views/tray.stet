@@ -11,7 +11,9 @@ pub view Tray() {
         id="slot-{index}"
         class="plain slot color-{index}"
         class.is-laid={piece.spot is not none}
+        class.flipped={game.shows_flipped(index)}
         aria-label={words.tile_name(index)}
+        aria-description={if game.shows_flipped(index) { "Flipped" } else { none }}
         aria-pressed={game.selected == index}
         style.--tile-beats={piece.tile.beats}
         style.--tile-rows={piece.tile.height + 1}
@@ -29,6 +31,7 @@ pub view Tray() {
 view CarriedTile() {
   <div
     class="slot carried color-{game.selected}"
+    class.flipped={game.shows_flipped(game.selected)}
     style.left="{hand.pointer.x}px"
     style.top="{hand.pointer.y}px"
     style.--tile-beats={game.selected_piece.tile.beats}

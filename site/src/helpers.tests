@@ -1,6 +1,6 @@
 import json
 import test_tabs { BrowserTab, css }
-import ./puzzle/catalog { puzzles }
+import ./model { modeled }
 import ./puzzle/notebook { Notebook }
 import ./sound/score { Tone }
 import ./sound/speaker { Speaker }
@@ -82,7 +82,7 @@ pub fn open_puzzle(tab: BrowserTab, name: Str) {
 
 // Opens a puzzle with its tiles in a layout, as if they had been left that way on an earlier visit.
 pub fn load_board(tab: BrowserTab, index: Int, tiles: Str) {
-  load_board_of(tab, puzzles[index].id, tiles)
+  load_board_of(tab, modeled[index].id, tiles)
 }
 
 pub fn load_board_of(tab: BrowserTab, id: Str, tiles: Str) {
@@ -98,7 +98,7 @@ pub fn load_notes(tab: BrowserTab, notes: Notebook) {
 
 pub fn saved_layout(tab: BrowserTab, index: Int) -> Text {
   saved = json.try_decode<Notebook>(tab.stored(:unsent, "turn-the-tune-over") else "")
-  saved?.entries.get(puzzles[index].id)?.working else panic("that puzzle has no saved board")
+  saved?.entries.get(modeled[index].id)?.working else panic("that puzzle has no saved board")
 }
 
 pub type Device = mouse | finger

@@ -1,6 +1,7 @@
 // A slow, plain version of the game, written from README.md. It shares no code with the real one,
 // and takes only each puzzle's written notes from the catalog.
 import ./puzzle/catalog { puzzles }
+import ./puzzle/puzzle { Puzzle }
 
 // How a puzzle is meant to be judged and played. `bar` is in beats, `join` is in steps, and `home`
 // is a MIDI number.
@@ -28,7 +29,15 @@ const written_terms: List<(Str, Int, Int, Bool, Int, Bool, Int)> = [
   ("The Notebook", 3, 1, true, 67, false, 126),
   ("Evergreen", 4, 1, true, 65, false, 144),
   ("Long River", 4, 1, true, 62, true, 96),
+  ("Easy 2", 4, 2, false, 67, false, 132),
+  ("Medium 1", 3, 2, true, 62, true, 112),
+  ("Hard 37", 2, 1, true, 68, true, 136),
 ]
+
+// The twelve, and then one from each trail.
+pub const modeled: List<Puzzle> = puzzles + ["easy-2", "medium-1", "hard-37"].map(id => {
+  catalog.at(catalog.find(id) else panic("there's no such puzzle"))
+})
 
 pub fn terms_of(index: Int) -> Terms {
   (name, bar, join, ends_at_home, home, is_minor, tempo) = written_terms[index]
@@ -59,7 +68,7 @@ pub fn flipped_notes(phrase: Str, digit: u8) -> List<(Int, Int)> {
 
 // Reads a layout, as it's found in a save or a link.
 pub fn read_tune(index: Int, layout: Str) -> Tune {
-  written = puzzles[index]
+  written = modeled[index]
   var cells = List<Cell?>.filled(written.phrases.join("").size, none)
   for tile, part in layout.split('-').list() {
     [digit, beat, floor] = part.bytes else continue

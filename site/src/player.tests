@@ -2,7 +2,7 @@ import test_tabs { css, open_tab, wait }
 import ./helpers {
   Device, QuietSpeaker, click_all, finish_first_puzzle, load_board, percent_of, stroke,
 }
-import ./model { Tune }
+import ./model { Tune, modeled }
 import ./puzzle/catalog { puzzles }
 import ./puzzle/helpers as boards
 import ./puzzle/layout
@@ -171,8 +171,8 @@ fn listen_to(tune: Tune) { wait(15s * (2 * tune.cells.size - 1) / tune.terms.tem
 
 test "each puzzle plays what's on the board in its own key and tempo, over its own bass line" {
   set_time_limit(120s)
-  index = each(0..puzzles.size)
-  tiles = layout.of(boards.jumbled(puzzles[index], u64(index), gaps: 1))
+  index = each(0..modeled.size)
+  tiles = layout.of(boards.jumbled(modeled[index], u64(index), gaps: 1))
   tune = model.read_tune(index, tiles)
   tab = open_tab("/")
   load_board(tab, index, tiles)

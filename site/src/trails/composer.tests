@@ -20,6 +20,9 @@ test "whatever the seed, each tile has three notes or more, and no move of over 
   for written in compose(walked, number, seed, 0).phrases {
     notes = shapes_of(written)[0]
     expect notes.size >= 3
+
+    // The tray has room for no taller tile.
+    expect notes.all(note => note.0 <= 7)
     for i in 1..notes.size { expect (notes[i].0 - notes[i - 1].0).abs() <= 4 }
   }
 }

@@ -2,8 +2,7 @@
 // in the browser's own layout, so the style sheets are checked too.
 import test_tabs { BrowserTab, css, open_tab, wait }
 import ../helpers { load_board, saved_layout }
-import ../model { Tune }
-import ../puzzle/catalog { puzzles }
+import ../model { Tune, modeled }
 import ../puzzle/helpers as boards
 import ../puzzle/layout
 
@@ -140,10 +139,10 @@ fn expect_board(tab: BrowserTab, tune: Tune) {
 
 test "each puzzle states its rules, and shows every complaint about a jumble of its tiles" {
   set_time_limit(120s)
-  index = each(0..puzzles.size)
+  index = each(0..modeled.size)
   tab = open_tab("/")
   for seed in 0..3 {
-    tiles = layout.of(boards.jumbled(puzzles[index], u64(3 * index + seed), gaps: seed))
+    tiles = layout.of(boards.jumbled(modeled[index], u64(3 * index + seed), gaps: seed))
     load_board(tab, index, tiles)
     expect_board(tab, model.read_tune(index, tiles))
   }
@@ -156,9 +155,9 @@ test "each puzzle states its rules, and shows every complaint about a jumble of 
 
 test "the page keeps up with each move, and with the hints that then finish the tune" {
   set_time_limit(120s)
-  index = each(4, 5, 8)  // These have bars of two, four and three.
+  index = each(4, 5, 8, 14)  // These have bars of two, four and three, and the last is Hard 37.
   tab = open_tab("/")
-  load_board(tab, index, layout.of(boards.jumbled(puzzles[index], 1)))
+  load_board(tab, index, layout.of(boards.jumbled(modeled[index], 1)))
   tab.click("Mute")
   for key in [
     "b", "u", "up", "right", "left", "backspace", "l", "control+z", "h", "h", "h", "h", "h",

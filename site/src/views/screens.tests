@@ -1,10 +1,11 @@
 // What can be seen on a desk's screen, and on a phone's held either way.
 import test_tabs { BoundingBox, BrowserTab, css, open_blank_tab, open_tab, wait }
-import ../helpers { load_board, stroke }
-import ../model
-import ../puzzle/catalog { puzzles }
+import ../helpers { load_board, load_board_of, open_number, stroke }
+import ../model { modeled }
 import ../puzzle/helpers as boards
 import ../puzzle/layout
+import ../trails/atlas
+import ../trails/trail { Trail }
 
 with test_tabs
 
@@ -126,7 +127,7 @@ test "every puzzle fits a sideways phone, as it opens and when it's full" {
   if each(true, false) { tab.add_touch_screen() }
   tab.visit("/")
   tab.resize(Screen.sideways.width, Screen.sideways.height)
-  for index, played in puzzles {
+  for index, played in modeled {
     for laid in [played.opening_board(), boards.jumbled(played, 0)] {
       load_board(tab, index, layout.of(laid))
       expect_all_in_sight(tab, :sideways, played.deal.size)
@@ -185,7 +186,7 @@ test "in every puzzle and on each screen, no mark touches another or covers a no
   screen = each(Screen.all)
   tab = open_tab("/")
   tab.resize(screen.width, screen.height)
-  for index, played in puzzles {
+  for index, played in modeled {
     for seed in 0..3 {
       tiles = layout.of(boards.jumbled(played, u64(3 * index + seed)))
       load_board(tab, index, tiles)
@@ -214,4 +215,50 @@ test "with a touch screen's bigger buttons, nothing spills over the side of a sc
     expect is_within(tab.bounding_box("Play"), screen.box())
     expect not tab.overflows_horizontally(css("html, .tools button, .board-tools"))
   }
+}
+
+test "each trail's most crowded puzzle fits every screen, with its count of flips and Start over" {
+  set_time_limit(120s)
+  tab = open_blank_tab()
+  if each(true, false) { tab.add_touch_screen() }
+  tab.visit("/")
+  walked = each(Trail.all)
+
+  // It has the tallest tile, the narrowest, the most of them, and a long name.
+  crowded = List.filled_by(900, i => atlas.puzzle_at(walked, 100 + i)).max_by(played => {
+    tiles = played.empty_board().pieces.map(piece => piece.tile)
+    (tiles.any(it => it.height == 7), tiles.any(it => it.beats == 2), tiles.size)
+  }) else panic("a trail has puzzles")
+
+  for laid in [crowded.opening_board(), boards.jumbled(crowded, 0)] {
+    load_board_of(tab, crowded.id, layout.of(laid))
+    for screen in Screen.all {
+      tab.resize(screen.width, screen.height)
+      expect_all_in_sight(tab, screen, crowded.deal.size)
+      bar = tab.bounding_boxes(css("h2, .flip-count, .puzzle-bar button, #sky"))
+      for i, box in bar {
+        expect is_within(box, screen.box()) and not bar[..i].any(other => other.overlaps(box))
+      }
+
+      expect screen == :upright or is_within(tab.bounding_box(css(".summary")), screen.box())
+      expect not tab.overflows_horizontally(css("html, .tools button, .board-tools, .scorecard"))
+    }
+  }
+}
+
+test "the help and the list of puzzles each fit a desk's screen" {
+  tab = open_on(:desk, 0, "1ee-2-0af-1")
+  tab.click(each("How to play", "Puzzle 1 of 12"))
+  wait(1s)
+  frame = tab.bounding_box(css("dialog"))
+  expect tab.bounding_boxes(css("dialog :is(button, .keys)")).all(box => is_within(box, frame))
+}
+
+test "on each screen, the refusal of a number is in sight" {
+  screen = each(Screen.all)
+  tab = open_on(screen, 0, "1ee-2-0af-1")
+  open_number(tab, "Hard", "0")
+  wait(1s)
+  expect is_within(tab.bounding_box(css(".trail p")), tab.bounding_box(css("dialog")))
+  expect not tab.overflows_horizontally(css("dialog"))
 }

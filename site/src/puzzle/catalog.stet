@@ -193,6 +193,10 @@ pub fn at(place: Place) -> Puzzle {
 }
 
 pub fn find(id: Str) -> Place? {
+  claim if result is some(place) {
+    if at(place) returns found { found.id == id }
+  }
+
   if puzzles.find_where(candidate => candidate.id == id) is some(index) {
     return Place.twelve(index)
   }

@@ -31,6 +31,13 @@ pub fn Notebook.working_board(self, played: Puzzle) -> Board {
 pub fn Notebook.tunes(self, played: Puzzle) -> List<Board> {
   claim every tune in result { rules.is_accepted(played.rulebook(), tune) }
 
+  // None is made up.
+  claim every tune in result {
+    tune.beats == played.rulebook().beats() and any text in @written_tunes(played.id) {
+      layout.read_board(played, text) is some(found) and identical(found, tune)
+    }
+  }
+
   // None that's written down is left out, however many there are.
   claim every text in @written_tunes(played.id) {
     if layout.read_board(played, text) is some(tune)
@@ -46,8 +53,23 @@ pub fn Notebook.tunes(self, played: Puzzle) -> List<Board> {
 
 // The tunes as they're shown. One that was made again for the star keeps its place.
 pub fn Notebook.collection(self, played: Puzzle) -> List<Board> {
+  // Every tune that was made is there to hear, and so is the star.
+  claim every tune in result { @tunes(played).has(tune) }
+  claim every made in @tunes(played) {
+    any tune in result { tune.melody() == made.melody() }
+  }
+
+  claim every made in @tunes(played) {
+    if played.earns_star(made) { result.has(made) }
+  }
+
   var shown = List<Board>()
-  for tune in @tunes(played) {
+  all = @tunes(played)
+  for at, tune in all {
+    invariant every made in all[..at] {
+      if played.earns_star(made) { shown.has(made) }
+    }
+
     first_try = if played.earns_star(tune) {
       shown.find_where(other => other.melody() == tune.melody() and not played.earns_star(other))
     } else {
@@ -92,6 +114,22 @@ pub fn Notebook.write_down(edit self, played: Puzzle, arranged: Board) {
       earlier
     }
 
+  // Playing on never loses a star, in this puzzle or another, and never gives another its star.
+  claim every other: Puzzle {
+    if old @has_star(other) { @has_star(other) }
+  }
+
+  claim every other: Puzzle {
+    if other.id != played.id and @has_star(other) { old @has_star(other) }
+  }
+
+  // Finishing with the star's feat earns it, whatever was collected before, and nothing else does.
+  claim if layout.read_board(played, layout.of(arranged)) == arranged {
+    @has_star(played)
+      == (old @has_star(played)
+        or (rules.is_accepted(played.rulebook(), arranged) and played.earns_star(arranged)))
+  }
+
   is_new_tune = rules.is_accepted(played.rulebook(), arranged) and not @tunes(played).any(tune => {
     tune.melody() == arranged.melody()
       and (played.earns_star(tune) or not played.earns_star(arranged))
@@ -104,9 +142,23 @@ pub fn Notebook.write_down(edit self, played: Puzzle, arranged: Board) {
   if is_new_tune { entry.tunes.push(layout.of(arranged)) }
 }
 
+// A layout is written down that reads as an accepted tune, and that tune earns the star.
+spec fn Notebook.has_star(self, played: Puzzle) -> Bool {
+  entry = @entries.get(played.id) else return false
+  any text in entry.tunes {
+    layout.read_board(played, text) is some(tune)
+      and tune.beats == played.rulebook().beats()
+      and rules.is_accepted(played.rulebook(), tune)
+      and played.earns_star(tune)
+  }
+}
+
 pub type Standing = unsolved | solved | starred
 
 pub fn Notebook.standing(self, played: Puzzle) -> Standing {
+  claim (result == :unsolved) == @tunes(played).is_empty()
+  claim (result == :starred) == @has_star(played)
+
   tunes = @tunes(played)
   if tunes.is_empty() { return :unsolved }
   if tunes.any(tune => played.earns_star(tune)) { :starred } else { :solved }

@@ -125,6 +125,8 @@ fn phrase(edit rng: Rng, meter: Meter, beats: Int) -> Text {
 // The number settles the form, the key and the tempo, and the seed settles the notes. Most seeds
 // make a puzzle that's too easy, and `par` is taken on trust.
 pub fn compose(walked: Trail, number: Number, seed: Int, par: Int) -> Puzzle {
+  claim result.id == walked.id_of(number) and result.star_for == :par(par)
+
   serial = Int(walked) * trail_length + number
   var setting = random.new(serial)
   shape = pick(edit setting, forms_of(walked))

@@ -85,8 +85,23 @@ pub proof fn a_pose_settles_the_notes(dealt: Tile, pose: Pose, flip: Flip) {
   claim dealt.in_pose(posed.flipped(flip).pose) == posed.flipped(flip)
 }
 
+// Its notes are the other tile's, flipped in whichever ways their poses differ.
+pub spec fn Tile.is_pose_of(self, other: Tile) -> Bool {
+  is_backward = @pose.is_backward != other.pose.is_backward
+  is_upside_down = @pose.is_upside_down != other.pose.is_upside_down
+  @beats == other.beats
+    and @height == other.height
+    and @notes.size == other.notes.size
+    and every i, note in @notes {
+      was = other.notes[if is_backward { @notes.size - 1 - i } else { i }]
+      note.length == was.length
+        and note.step == if is_upside_down { @height - was.step } else { was.step }
+    }
+}
+
 pub fn Tile.in_pose(self, pose: Pose) -> Tile {
   claim result.pose == pose and result.beats == @beats and result.height == @height
+  claim result.is_pose_of(self)
 
   var tile = self
   if pose.is_backward != @pose.is_backward { tile = tile.flipped(:backward) }

@@ -1,7 +1,7 @@
 // Finds the finished tune that's nearest to what the player has, and suggests one tile of it.
 import ../music/scale { highest_pitch, lowest_pitch }
 import ../music/tile { Tile, every_pose, ticks_per_beat }
-import ./board { Board, Spot }
+import ./board { Board, Spot, fits }
 import ./rules { Rulebook }
 
 // One tile, flipped and placed as it is in a finished tune.
@@ -102,6 +102,13 @@ fn candidates(rulebook: Rulebook, arranged: Board, stage: Stage) -> List<Hint> {
 }
 
 pub fn suits_bass(rulebook: Rulebook, posed: Tile, spot: Spot) -> Bool {
+  require fits(posed, spot, rulebook.beats())
+  claim result == every beat in spot.beat..spot.beat + posed.beats {
+    if rulebook.is_strong(beat) {
+      scale.agrees(spot.floor + posed.step_at(2 * (beat - spot.beat)), rulebook.bass_at(beat))
+    }
+  }
+
   for beat in spot.beat..spot.beat + posed.beats {
     pitch = spot.floor + posed.step_at((beat - spot.beat) * ticks_per_beat)
     if rulebook.is_strong(beat) and not scale.agrees(pitch, rulebook.bass_at(beat)) { return false }

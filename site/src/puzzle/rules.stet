@@ -1,7 +1,9 @@
 // The rules that a tune has to meet, and the complaints about one that doesn't.
 import ../music/scale { Pitch }
 import ../music/tile { ticks_per_beat }
-import ./board { Board }
+import ./board { Board, Spot }
+
+part proofs/rules
 
 // A strong beat comes every `stride` beats, starting with a bar's first.
 pub table Meter | beats_per_bar: Int | stride: Int {
@@ -168,10 +170,22 @@ pub fn is_accepted(rulebook: Rulebook, board: Board) -> Bool {
       and every rule: Rule { not is_broken(rulebook, board, beat, rule) }
   }
 
+  claim result == keeps_every_rule(rulebook, board)
+
   // An accepted tune never falls silent.
   claim if result {
     every tick in 0..2 * board.beats { board.pitch_at(tick) is not none }
   }
 
   empty_beats(board) == 0 and complaints(rulebook, board).is_empty()
+}
+
+// This says that a board is accepted, for claims about boards that nobody has judged.
+pub spec fn keeps_every_rule(rulebook: Rulebook, board: Board) -> Bool {
+  opaque
+
+  board.beats == rulebook.beats() and every beat in 0..board.beats {
+    (any piece in board.pieces { piece.covers(beat) })
+      and every rule: Rule { not is_broken(rulebook, board, beat, rule) }
+  }
 }

@@ -44,8 +44,6 @@ pub proof fn a_tune_agrees(rulebook: Rulebook, board: Board, index: Int, spot: S
     }
   } by {
     prove not is_broken(rulebook, board, beat, :strong_beats)
-    prove board.pitch_at(2 * beat) == spot.floor + laid.step_at(2 * (beat - spot.beat))
-    prove beat == beat / rulebook.meter.stride * rulebook.meter.stride
   }
 }
 

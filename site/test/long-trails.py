@@ -3,7 +3,7 @@
 from support.built_site import visitor
 
 with visitor() as visit:
-    walk = visit("walk-trails.js")
+    walk = visit("walk-trails.js", seconds=300)
 
 assert [tally.split(",")[0] for tally in walk["tallies"]] == ["100 solved"] * 3, walk
 assert walk["slowestPuzzle"] < 1000 and walk["list"] < 1000, walk

@@ -46,7 +46,7 @@ def visitor():
     server.reports = queue.Queue()
     threading.Thread(target=server.serve_forever, daemon=True).start()
 
-    def visit(*scripts):
+    def visit(*scripts, seconds=90):
         server.script = "\n".join((pages / name).read_text() for name in ["helpers.js", *scripts])
         flags = ["--headless", "--disable-background-networking", f"--user-data-dir={profile}"]
         if os.geteuid() == 0:
@@ -56,7 +56,7 @@ def visitor():
             stdout=subprocess.DEVNULL, stderr=subprocess.DEVNULL, start_new_session=True,
         )
         try:
-            report = server.reports.get(timeout=90)
+            report = server.reports.get(timeout=seconds)
         except queue.Empty:
             raise SystemExit(f"{scripts[-1]} didn't finish")
         finally:

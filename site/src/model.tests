@@ -86,6 +86,22 @@ pub fn read_tune(index: Int, layout: Str) -> Tune {
   Tune { terms: terms_of(index), bass: written.bass.replace(" ", "").bytes.map(pitch_of), cells }
 }
 
+// The tune after Upside down on a laid tile, or none if that would take a note out of the sky.
+pub fn Tune.turned(self, tile: Int) -> Tune? {
+  first = @cells.filter_map(cell => cell).first_where(cell => cell.tile == tile)
+    else panic("that tile isn't laid")
+  var cells = @cells
+  for tick, cell in @cells {
+    if cell is some(sounding) and sounding.tile == tile {
+      pitch = first.pitch - (sounding.pitch - first.pitch)
+      if pitch < -3 or pitch > 8 { return none }
+      cells[tick] = Cell { ..sounding, pitch }
+    }
+  }
+
+  Tune { ..self, cells }
+}
+
 pub fn Tune.strong_beats(self) -> List<Int> {
   List
     .filled_by(@cells.size / 2, beat => beat)

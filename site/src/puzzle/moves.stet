@@ -1,6 +1,6 @@
 // What the player's gestures do to the board.
 import ../music/scale { highest_pitch, lowest_pitch }
-import ../music/tile { ticks_per_beat }
+import ../music/tile { Tile, ticks_per_beat }
 import ./board { Board, Piece, Spot, fits }
 
 part proofs/moves
@@ -163,6 +163,32 @@ pub fn slide(edit board: Board, index: Int, steps: Int) {
 
   spot = board.pieces[index].spot else return
   board.lay(index, Spot { ..spot, floor: spot.floor + steps })
+}
+
+// Why a laid tile has no room to turn about its first note. One that's too tall has none anywhere.
+pub type Obstacle = too_low | too_high | too_tall
+
+// A flip mirrors a tile inside its frame, so the frame has to move this far to put the first note
+// back where it was.
+fn rise_on_turning(tile: Tile) -> Int { 2 * tile.notes[0].step - tile.height }
+
+pub fn obstacle_to_turning(piece: Piece) -> Obstacle? {
+  spot = piece.spot else return none
+  rise = rise_on_turning(piece.tile)
+  if piece.tile.height + rise.abs() > highest_pitch - lowest_pitch { return :too_tall }
+  if spot.floor + rise < lowest_pitch { return :too_low }
+  if spot.floor + rise + piece.tile.height > highest_pitch { return :too_high }
+  none
+}
+
+// Turns a tile upside down. A laid one turns about its first note, and only if it has room.
+pub fn turn_over(edit board: Board, index: Int) {
+  require 0 <= index < board.pieces.size
+
+  piece = copy board.pieces[index]
+  if obstacle_to_turning(piece) is not none { return }
+  board.flip(index, :upside_down)
+  slide(edit board, index, rise_on_turning(piece.tile))
 }
 
 // Moves a laid tile to its next useful start, or if that's taken, changes places with its neighbor.

@@ -1,4 +1,7 @@
-import ./helpers { laid_out, starts, tray_of }
+import ../model { modeled }
+import ../music/tile { every_pose }
+import ./helpers { jumbled, laid_out, starts, tray_of }
+import ./layout
 
 // Tiles of two, three and five beats.
 const uneven: List<Str> = ["c-d-", "e-f-g-", "a-g-f-e-d-"]
@@ -79,4 +82,64 @@ test "shifting past a gap changes places with the nearest tile, and doesn't land
   for index, beat in [3, 6, 8] { board.lay(index, Spot { beat, floor: 0 }) }
   shift(edit board, 2, :earlier)
   expect starts(board) == [3, 7, 6, -1]
+}
+
+fn pitches(board: Board) -> List<Int> { board.melody().map(note => note.pitch) }
+
+test "a laid tile turns about its first note, and may reach the very edge of the sky" {
+  (phrase, turned) = each(
+    ("d-e-f-g-", [1, 0, -1, -2].list()),
+    ("f-g-f-e-", [3, 2, 3, 4].list()),
+    ("c-f-", [0, -3].list()),
+    ("a-e-", [5, 8].list()),
+    ("D-D-", [8, 8].list()),
+    ("f-A-", [3, 8].list()),
+  )
+  var board = laid_out([phrase])
+  turn_over(edit board, 0)
+  expect pitches(board) == turned
+}
+
+test "a laid tile with no room to turn is left as it was" {
+  (phrase, obstacle) =
+    each(("c-g-", Obstacle.too_low), ("a-d-", Obstacle.too_high), ("e-D-", Obstacle.too_tall))
+  var board = laid_out([phrase])
+  expect obstacle_to_turning(board.pieces[0]) == obstacle
+  turn_over(edit board, 0)
+  expect board == laid_out([phrase])
+}
+
+test "a tile in the tray turns over however tall it is, and stays there" {
+  var board = tray_of(["G-D-"])
+  turn_over(edit board, 0)
+  expect board.pieces[0].tile.notes.map(note => note.step) == [11, 0] and starts(board) == [-1]
+}
+
+test "every tile turns as the model's does, in every pose and at every height" {
+  puzzle = each(0..modeled.size)
+  var board = jumbled(modeled[puzzle], 1)
+  for index in 0..board.pieces.size {
+    for pose in every_pose {
+      board.set_pose(index, pose)
+      var obstacles = List<Obstacle?>()
+      for floor in -3..=8 - board.pieces[index].tile.height {
+        board.lay(index, Spot { ..spot_of(board, index), floor })
+        before = model.read_tune(puzzle, layout.of(board))
+        obstacles.push(obstacle_to_turning(board.pieces[index]))
+        expect (obstacles.last() == some(none)) == (before.turned(index) is not none)
+
+        var turned = copy board
+        turn_over(edit turned, index)
+        expect model.read_tune(puzzle, layout.of(turned)) == (before.turned(index) else before)
+        turn_over(edit turned, index)
+        expect turned == board
+      }
+
+      // Each obstacle says truly where there's room.
+      for at, obstacle in obstacles {
+        expect (obstacle == :too_low) == (obstacle is not none and obstacles[at..].has(none))
+        expect (obstacle == :too_high) == (obstacle is not none and obstacles[..at].has(none))
+      }
+    }
+  }
 }

@@ -31,6 +31,12 @@ test "the help explains par" {
   expect tab.has_text(css("dialog"), "par, which is the fewest flipped tiles that can make a tune")
 }
 
+test "the help says what Upside down does" {
+  tab = open_tab("/")
+  tab.click("How to play")
+  expect tab.has_text(css("dialog"), "Upside down turns a laid tile about its first note")
+}
+
 test "the biggest puzzle fits a small phone" {
   tab = open_tab("/")
   tab.resize(340, 700)

@@ -61,7 +61,7 @@ pub fn run(command: Command) {
   if game.is_dragging and command is not :backward | :upside_down { return }
   match command {
     :backward => game.flip(:backward)
-    :upside_down => game.flip(:upside_down)
+    :upside_down => game.turn_over()
     :higher => game.slide(1)
     :lower => game.slide(-1)
     :earlier => game.shift(:earlier)

@@ -113,6 +113,15 @@ pub fn open(chosen: Place) {
 
 pub fn flip(how: Flip) { change(next => next.flip(@selected, how)) }
 
+// A tile in midair has no place to keep, so it turns over inside its frame.
+pub fn turn_over() {
+  if @is_dragging {
+    flip(:upside_down)
+  } else {
+    change(next => moves.turn_over(edit next, @selected))
+  }
+}
+
 pub fn slide(steps: Int) { change(next => moves.slide(edit next, @selected, steps)) }
 
 pub fn shift(direction: Direction) { change(next => moves.shift(edit next, @selected, direction)) }

@@ -96,9 +96,11 @@ pub fn load_notes(tab: BrowserTab, notes: Notebook) {
   tab.reload()
 }
 
-pub fn saved_layout(tab: BrowserTab, index: Int) -> Text {
+pub fn saved_layout(tab: BrowserTab, index: Int) -> Text { saved_layout_of(tab, modeled[index].id) }
+
+pub fn saved_layout_of(tab: BrowserTab, id: Str) -> Text {
   saved = json.try_decode<Notebook>(tab.stored(:unsent, "turn-the-tune-over") else "")
-  saved?.entries.get(modeled[index].id)?.working else panic("that puzzle has no saved board")
+  saved?.entries.get(id)?.working else panic("that puzzle has no saved board")
 }
 
 pub type Device = mouse | finger

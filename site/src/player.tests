@@ -69,6 +69,22 @@ test "a tile in the tray is heard by itself, and again when it's flipped" {
   expect notes(:lead) == [71, 69, 67, 67, 67, 69, 71, 71] and notes(:bass) == []
 }
 
+test "a laid tile is heard as it's been turned, and so is the tune that this makes" {
+  tab = open_tab("/")
+  tab.click("Upside down")
+  wait(whole_tune)
+  expect notes(:lead) == [69, 67, 66, 64]
+
+  load_board(tab, 0, "0ee-0md-0af-0id")
+  tab.click("Teal tile")
+  tab.press("u")
+  tab.click("Stop")
+  begun = Speaker.play.calls.size
+  tab.click("Play")
+  wait(whole_tune)
+  expect notes(:lead, after: begun) == [71, 71, 72, 74, 74, 72, 71, 69, 67, 67, 69, 71, 69, 71, 71]
+}
+
 test "letting go anywhere on a laid tile's outline selects the tile, and plays it once" {
   set_time_limit(120s)
   tab = open_tab("/")

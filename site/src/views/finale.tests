@@ -42,7 +42,7 @@ test "each tune is collected once, and can be brought back" {
   finish_first_puzzle(tab)
   click_all(tab, ["Higher", "Lower", "Undo", "Redo"])
   expect tab.is_visible("You’ve made 1 tune from these tiles")
-  click_all(tab, ["Upside down", "Higher"])
+  tab.click("Upside down")
   expect tab.is_visible("You’ve made 2 tunes from these tiles") and drawn_at(tab, teal) == (12, 2)
   click_all(tab, ["Clear", "Tune 1, the original"])
   expect drawn_at(tab, teal) == (12, 1) and tab.count(css(".dawn")) == 1
@@ -73,7 +73,7 @@ test "a tune over par is celebrated and collected, and the same notes at par the
   expect tab.has_text(css(".accepted"), "Fewer flips would earn a star.")
   expect tab.is_visible("Tune 1") and tab.is_visible("For a star, finish with only 1 tile flipped.")
 
-  click_all(tab, ["Violet tile", "Earlier", "Backward", "Upside down"])
+  click_all(tab, ["Violet tile", "Earlier", "Backward", "Upside down", "Lower", "Lower"])
   click_all(tab, ["Lower", "Lower", "Lower", "Lower", "Lime tile", "Higher", "Higher", "Higher"])
   expect tab.has_text(css(".accepted"), "You’ve finished at par, and earned the star.")
   expect tab.count(css(".tune")) == 1 and tab.is_visible("Tune 1, at par")

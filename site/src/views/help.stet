@@ -34,6 +34,11 @@ pub view Help(on.close) {
     <ul>
       <li><b>"Lay"</b>" a tile by dragging it into the sky, or by tapping it and then the sky."</li>
       <li><b>"Flip"</b>" it backward or upside down, and "<b>"slide"</b>" it higher or lower."</li>
+      <li>
+        <b>"Upside down"</b>
+        " turns a laid tile about its first note, which stays where it is, so long as the sky has "
+        "room for the others."
+      </li>
       <li>"The "<b>"green glow"</b>" at a tile’s open end shows where the next can join it."</li>
       <li>"A "<b>"red mark"</b>" has the number of the rule that’s broken there."</li>
     </ul>

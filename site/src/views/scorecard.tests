@@ -68,7 +68,7 @@ test "a puzzle is solved over par and then starred, and Start over and a reload 
   expect tab.count(css(".complaint")) == 0 and not tab.is_visible("Hear the original")
   expect tallies(tab) == ["1 solved, 0 stars", untouched, untouched]
 
-  click_all(tab, ["Violet tile", "Upside down", "Earlier", "Higher"])
+  click_all(tab, ["Violet tile", "Upside down", "Earlier", "Lower"])
   click_all(tab, ["Lime tile", "Earlier", "Higher", "Higher", "Higher", "Teal tile"])
   for _ in 0..5 { tab.click("Higher") }
   expect tab.is_visible("That’s a tune!") and counted(tab) == "Flipped 1, par 1"

@@ -59,6 +59,12 @@ pub fn run(command: Command) {
 
   // A tile can be flipped in midair, but anything else would fight the drag.
   if game.is_dragging and command is not :backward | :upside_down { return }
+
+  if command == :upside_down and game.obstacle_to_turning is some(obstacle) {
+    toasts.show(words.no_room_to_turn(game.selected, obstacle))
+    return
+  }
+
   match command {
     :backward => game.flip(:backward)
     :upside_down => game.turn_over()

@@ -90,5 +90,28 @@ test "a tile in midair turns over inside its frame, even where it would have no 
   tab.point_at("Amber tile at bar 2, beat 1", 48.0, 40.0)
   tab.press("u")
   tab.pointer_up()
-  expect saved_layout(tab, 0) == after
+  expect saved_layout(tab, 0) == after and not tab.has_text(css("body"), "no room")
+}
+
+test "a tile with no room stays as it is, and turns once the notice's advice is followed" {
+  (puzzle, before, name, advice, remedy, after) = each(
+    (0, "1ec-2-0af-1", "Amber tile", "Slide it higher first.", "Higher", "3ea-2-0af-1"),
+    (0, "0eg-2-0af-1", "Amber tile", "Slide it lower first.", "Lower", "2ei-2-0af-1"),
+    (
+      9,
+      "0-0-0-1ac-0-0-0",
+      "Lime tile",
+      "Take it back, and flip it in the tray.",
+      "Take back",
+      "0-0-0-3-0-0-0",
+    ),
+  )
+  tab = open_tab("/")
+  load_board(tab, puzzle, before)
+  tab.click(name)
+  if each(true, false) { tab.click("Upside down") } else { tab.press("u") }
+  expect tab.is_visible("The {name} has no room to turn upside down. {advice}")
+  expect saved_layout(tab, puzzle) == before and tab.is_disabled("Undo")
+  click_all(tab, [remedy, "Upside down"])
+  expect saved_layout(tab, puzzle) == after
 }

@@ -1,5 +1,6 @@
 // How the page names things, for someone who doesn't read music.
 import ./puzzle/board { Board }
+import ./puzzle/moves { Obstacle }
 import ./puzzle/puzzle { Chapter }
 import ./puzzle/rules { Complaint, Meter, Rule, Rulebook }
 
@@ -62,6 +63,16 @@ pub fn complaint_detail(board: Board, complaint: Complaint) -> Text {
   }
 
   "{fault}, which breaks rule {complaint.rule.number}, “{complaint.rule.title}”."
+}
+
+table remedy(obstacle: Obstacle) -> Str {
+  :too_low  => "Slide it higher first."
+  :too_high => "Slide it lower first."
+  :too_tall => "Take it back, and flip it in the tray."
+}
+
+pub fn no_room_to_turn(index: Int, obstacle: Obstacle) -> Text {
+  "The {tile_name(index)} has no room to turn upside down. {remedy(obstacle)}"
 }
 
 pub fn summary(empty_beats: Int, complaints: Int) -> Text {

@@ -1,9 +1,11 @@
 /* The drawing is already flipped, so these two mirrors cancel out. Only the outer one takes time to
-   follow a flip, and that's what shows the tile turning over. */
-.turntable { transition: scale 0.3s ease-in-out; }
+   follow a flip, and that's what shows the tile turning over. A laid tile turns upside down
+   in step with its frame's glide, so that its first note holds still. */
+.turntable { transition: scale 0.3s ease-in-out, transform var(--glide, 0.3s ease-in-out); }
 
 .turntable, .ridge {
-  scale: var(--across) var(--down);
+  scale: var(--across) 1;
+  transform: scaleY(var(--down));
   position: absolute;
   inset: 0;
   width: 100%;

@@ -49,12 +49,13 @@
 
 /* A laid tile stands on a mountain that fades down into the lake. */
 .laid {
+  --glide: 0.14s ease-out;
   position: absolute;
   bottom: 0;
   pointer-events: none;
   display: flex;
   flex-direction: column;
-  transition: left 0.14s ease-out, top 0.14s ease-out;
+  transition: left var(--glide), top var(--glide);
 }
 
 .laid::after {

@@ -54,7 +54,12 @@ pub live rulebook = @puzzle.rulebook()
 pub live complaints = rules.complaints(@rulebook, @board)
 pub live is_accepted = rules.is_accepted(@rulebook, @board)
 pub live selected_piece: Piece = @board.pieces[@selected]
-pub live obstacle_to_turning = if @is_dragging { none } else { moves.obstacle_to_turning(@selected_piece) }
+
+pub live obstacle_to_turning = if @is_dragging {
+  none
+} else {
+  moves.obstacle_to_turning(@selected_piece)
+}
 
 pub live dealt = @puzzle.empty_board()
 pub live has_par = @puzzle.star_for is :par(_)

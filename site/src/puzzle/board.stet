@@ -108,7 +108,7 @@ spec fn after_flip(board: Board, index: Int, flip: Flip) -> Board {
   after
 }
 
-// This is the flip that the player makes, of a tile that's laid or in the tray.
+// This is the flip inside a frame. `moves.turn_over` is the player's other one, with its own proof.
 pub proof fn flipping_twice_restores_the_board(board: Board, index: Int, flip: Flip) {
   require 0 <= index < board.pieces.size
   claim after_flip(after_flip(board, index, flip), index, flip) == board

@@ -172,10 +172,42 @@ pub type Obstacle = too_low | too_high | too_tall
 // back where it was.
 fn rise_on_turning(tile: Tile) -> Int { 2 * tile.notes[0].step - tile.height }
 
+// At this height each note is in the sky, and so is its mirror image about the first.
+spec fn has_room(tile: Tile, floor: Int) -> Bool {
+  every note in tile.notes {
+    -3 <= floor + note.step <= 8 and -3 <= floor + 2 * tile.notes[0].step - note.step <= 8
+  }
+}
+
+// Its notes touch the top and the bottom of its frame, as those of every puzzle's tiles do.
+spec fn is_snug(tile: Tile) -> Bool {
+  tile.notes.any(note => note.step == 0) and tile.notes.any(note => note.step == tile.height)
+}
+
 pub fn obstacle_to_turning(piece: Piece) -> Obstacle? {
+  claim if piece.spot is none { result is none }
+
+  // A turn is refused only if a note would leave the sky, and the obstacle says where there's room.
+  claim if piece.spot is some(at)
+      and -3 <= at.floor <= 8 - piece.tile.height
+      and is_snug(piece.tile) {
+    match result {
+      none => has_room(piece.tile, at.floor)
+      some(:too_low) => not has_room(piece.tile, at.floor)
+        and any floor in at.floor..=8 { has_room(piece.tile, floor) }
+      some(:too_high) => not has_room(piece.tile, at.floor)
+        and any floor in -3..at.floor { has_room(piece.tile, floor) }
+      some(:too_tall) => every floor: Int { not has_room(piece.tile, floor) }
+    }
+  }
+
   spot = piece.spot else return none
   rise = rise_on_turning(piece.tile)
   if piece.tile.height + rise.abs() > highest_pitch - lowest_pitch { return :too_tall }
+
+  // Any other tile has room at the lowest height from which its turned frame stays in the sky.
+  prove has_room(piece.tile, max(-3, -3 - rise))
+
   if spot.floor + rise < lowest_pitch { return :too_low }
   if spot.floor + rise + piece.tile.height > highest_pitch { return :too_high }
   none
@@ -184,11 +216,46 @@ pub fn obstacle_to_turning(piece: Piece) -> Obstacle? {
 // Turns a tile upside down. A laid one turns about its first note, and only if it has room.
 pub fn turn_over(edit board: Board, index: Int) {
   require 0 <= index < board.pieces.size
+  spec was = old board.pieces[index]
+  spec has_turned = obstacle_to_turning(was) is none
+  claim if has_turned {
+    board.pieces[index].tile == was.tile.flipped(:upside_down)
+  } else {
+    board == old board
+  }
+
+  // Each note ends up as far below the first as it was above, so the first stays where it is.
+  claim if has_turned and was.spot is some(from) {
+    board.pieces[index].spot is some(to) and every i, note in board.pieces[index].tile.notes {
+      first = from.floor + was.tile.notes[0].step
+      first - (to.floor + note.step) == from.floor + was.tile.notes[i].step - first
+        and note.length == was.tile.notes[i].length
+    }
+  }
+
+  // No other tile changes, and nor do the beats that this one covers.
+  claim board.pieces.size == old board.pieces.size
+  claim every i, other in old board.pieces { i == index or board.pieces[i] == other }
+  claim every beat: Int { board.pieces[index].covers(beat) == was.covers(beat) }
 
   piece = copy board.pieces[index]
   if obstacle_to_turning(piece) is not none { return }
   board.flip(index, :upside_down)
   slide(edit board, index, rise_on_turning(piece.tile))
+}
+
+spec fn turned_over(board: Board, index: Int) -> Board {
+  require 0 <= index < board.pieces.size
+
+  var after = board
+  turn_over(edit after, index)
+  after
+}
+
+// A second press always undoes the first, even at the edge of the sky.
+pub proof fn turning_twice_restores_the_board(board: Board, index: Int) {
+  require 0 <= index < board.pieces.size
+  claim turned_over(turned_over(board, index), index) == board
 }
 
 // Moves a laid tile to its next useful start, or if that's taken, changes places with its neighbor.

@@ -8,6 +8,7 @@ import ./player
 import ./puzzle/board { Board }
 import ./puzzle/catalog { Place }
 import ./puzzle/hints
+import ./puzzle/moves { Obstacle }
 import ./words
 
 pub table Command | label: Str     | keys: Str {
@@ -61,10 +62,11 @@ pub fn run(command: Command) {
   if game.is_dragging and command is not :backward | :upside_down { return }
 
   if command == :upside_down and game.obstacle_to_turning is some(obstacle) {
-    toasts.show(words.no_room_to_turn(game.selected, obstacle))
+    explain_refusal(obstacle)
     return
   }
 
+  explain_refusal.stop()
   match command {
     :backward => game.flip(:backward)
     :upside_down => game.turn_over()
@@ -84,6 +86,13 @@ pub fn run(command: Command) {
   }
 
   if command.moves_a_tile() { player.answer_change() }
+}
+
+// A toast with a button goes when its action stops, so these never pile up over a phone's tools.
+action explain_refusal(obstacle: Obstacle) {
+  restart if running
+
+  _ = await toasts.show_with_button(words.no_room_to_turn(game.selected, obstacle), "OK", duration: 5s)
 }
 
 fn give_hint() {

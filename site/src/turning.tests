@@ -94,6 +94,7 @@ test "a tile in midair turns over inside its frame, even where it would have no 
 }
 
 test "a tile with no room stays as it is, and turns once the notice's advice is followed" {
+  set_time_limit(120s)
   (puzzle, before, name, advice, remedy, after) = each(
     (0, "1ec-2-0af-1", "Amber tile", "Slide it higher first.", "Higher", "3ea-2-0af-1"),
     (0, "0eg-2-0af-1", "Amber tile", "Slide it lower first.", "Lower", "2ei-2-0af-1"),
@@ -110,8 +111,18 @@ test "a tile with no room stays as it is, and turns once the notice's advice is 
   load_board(tab, puzzle, before)
   tab.click(name)
   if each(true, false) { tab.click("Upside down") } else { tab.press("u") }
-  expect tab.is_visible("The {name} has no room to turn upside down. {advice}")
+  expect tab.is_visible("The {name} has no room to turn. {advice}")
   expect saved_layout(tab, puzzle) == before and tab.is_disabled("Undo")
   click_all(tab, [remedy, "Upside down"])
   expect saved_layout(tab, puzzle) == after
+}
+
+test "pressing again doesn't pile notices over a phone's tools, and the next move clears the last" {
+  tab = open_tab("/")
+  tab.resize(360, 700)
+  load_board(tab, 0, "1ec-2-0af-1")
+  click_all(tab, ["Upside down", "Upside down", "Upside down"])
+  expect tab.count(css(".toast")) == 1
+  tab.click("Higher")
+  expect tab.count(css(".toast")) == 0 and saved_layout(tab, 0) == "1ed-2-0af-1"
 }

@@ -72,7 +72,7 @@ table remedy(obstacle: Obstacle) -> Str {
 }
 
 pub fn no_room_to_turn(index: Int, obstacle: Obstacle) -> Text {
-  "The {tile_name(index)} has no room to turn upside down. {remedy(obstacle)}"
+  "The {tile_name(index)} has no room to turn. {remedy(obstacle)}"
 }
 
 pub fn summary(empty_beats: Int, complaints: Int) -> Text {

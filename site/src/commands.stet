@@ -92,7 +92,11 @@ pub fn run(command: Command) {
 action explain_refusal(obstacle: Obstacle) {
   restart if running
 
-  _ = await toasts.show_with_button(words.no_room_to_turn(game.selected, obstacle), "OK", duration: 5s)
+  _ = await toasts.show_with_button(
+    words.no_room_to_turn(game.selected, obstacle),
+    "OK",
+    duration: 5s,
+  )
 }
 
 fn give_hint() {

@@ -38,3 +38,40 @@ Three bugs were found. None loses a tune or misjudges one. Each was seen in the 
 - Two tabs that finished puzzles 0.3 s apart kept both tunes. When a script finished both in the same instant, one tune was lost, but no player could do that. A stale tab still replaces another's unfinished board, as the owner has settled.
 - Double clicks, keys behind each dialog and on a button that has just been disabled, broken links, changing puzzle during Save sound, and ten screen sizes showed nothing more.
 - No other browser or real phone was tried, and nobody listened to the sound.
+
+## 2027-01-09, a second review, of ee78db2
+
+The code is the same as in the review above, so its three bugs stand. This one looked elsewhere, and found two more. Neither loses a finished tune or misjudges one. Each was seen in the built site, in Chromium, with touch emulated.
+
+### Bugs, worst first
+
+**1. On a smaller phone that's held sideways, a trail puzzle has no usable Undo or Mute, and Play is off the screen.**
+
+- Input: on a first visit with a touch screen of 667 by 375, or 700 by 360, choose Easy. Tap Lay down and Higher, which gives `0af-0-0-0`, and then tap Undo's icon.
+- Right answer: the board goes back to `0ae-0-0-0`, and Play is in sight, as at 800 by 380. The twelve are fine at these sizes, and the trails' ticket says that all else works as in the twelve. 700 by 360 is the owner's narrow phone on its side.
+- What it did: Undo, Redo, Clear and Mute had no width, and their four icons were drawn in one heap over the end of "Start over". Tapping the heap did nothing, and a tap 9 pixels right of its middle gave a hint. After Start over, tapping it didn't bring the board back. Hint was cut off, and Play lay wholly past the right edge until the page was swiped sideways.
+- Easy 1, Medium 999 and Hard 37 were laid out that way at all ten sizes tried from 560 to 767 wide and under 512 high, with a mouse too. At 559 and 768 wide they were fine.
+
+**2. On a narrow phone, a hint's notice covers the tray, so the next tile can't be picked up.**
+
+- Input: with a touch screen of 360 by 700, open Easy 1 and tap Hint. A second and a half later, drag from the teal tile's place in the tray straight up into the sky.
+- Right answer: the teal tile is laid, `0ae-0ec-0-0`, as it is once the notice has gone. Laying the next tile is what a player does after a hint.
+- What it did: the notice hid nearly all of the tray for its 3 s. The drag scrolled the page by over 300 pixels, and the board stayed `0ae-0-0-0`.
+- These notices also pile up. In Hard 37, three hints half a second apart covered the tray and all seven of the tile's tools. At 800 by 380, they covered five of the tools. This is like bug 2 above, but it's a different notice.
+
+### For the owner to decide
+
+- **Should Next puzzle bring the new board into view?** On a phone you scroll down to reach that button, and the page stays scrolled. At 800 by 380, Easy 2 opened with its name, its par, Play and nearly half of the sky above the top of the screen. At 360 by 700 it was the same, with a fifth of the sky.
+- **Should the tray be in sight at 360 by 700 in the twelve too?** README.md promises it only for the trails. With touch, it runs off the foot in First Light, Night Sky and The Notebook. On a first visit, barely any of the two waiting tiles can be seen.
+- **Should Play recover from an interruption, such as a phone call?** A script suspended the page's audio for 21 s while a tune looped. The page stayed silent when a tile was moved. When the script resumed the audio, the missed notes came in one burst, loud enough to clip, and 3 s later the sound was still 0.37 s further behind the playhead than usual. It isn't counted as a bug, since no real phone was tried.
+- **Should the stripes show in a high-contrast theme?** With forced colors, Hard 37 said "Flipped 2", but no tile was striped, and the bass line and the lines for steps and bars couldn't be seen.
+
+### What else was tried
+
+- All 2,997 trail puzzles were opened in the built site, and a separate solver read their tiles and rings from the drawing. Every par was right, no puzzle had too many tunes, and no two had the same tiles. Every one's tray was on the screen at 360 by 700 and 800 by 380, with touch.
+- Five puzzles were tried at 30 screen sizes, by mouse and by touch, for buttons that were hidden or too small. Only bug 1 showed.
+- Eleven odd values in a save, in both its new place and its old one, lost no tune. They included half a surrogate pair, `1e999` and 2,000 nested lists. Nor did a frozen tab, a tab brought back by Back, or two crashes in a row. Blocked storage gives a warning.
+- With 500 tunes in one puzzle, or a save with an entry for every trail puzzle, a move or a hint took under 0.2 s on a processor slowed four times.
+- Twelve saved sound files were neither clipped nor cut off. A tune that looped for three minutes kept in step with the playhead.
+- Two fingers at once, a cancelled touch, Ctrl and Alt with the game's keys, Caps Lock, and links with extra parameters showed nothing more.
+- No other browser or real phone was tried, and nobody listened to the sound.

@@ -1,5 +1,5 @@
 import json
-import test_tabs { BrowserTab, css }
+import test_tabs { BrowserTab, css, open_blank_tab, wait }
 import ./model { modeled }
 import ./puzzle/notebook { Notebook }
 import ./sound/score { Tone }
@@ -122,3 +122,35 @@ pub fn stroke(tab: BrowserTab, device: Device, from: (Str, F64, F64), to: (Str, 
     }
   }
 }
+
+// A first visit, on a screen of this size.
+pub fn first_visit(device: Device, width: Int, height: Int) -> BrowserTab {
+  tab = open_blank_tab()
+  if device == :finger { tab.add_touch_screen() }
+  tab.resize(width, height)
+  tab.visit("/")
+  tab
+}
+
+// The point of the screen that's at an element's middle.
+pub fn middle_of(tab: BrowserTab, target: Str) -> (F64, F64) {
+  box = tab.bounding_box(target)
+  (box.x + box.width / 2.0, box.y + box.height / 2.0)
+}
+
+// Taps a point of the screen, whatever is there. Unlike `tab.tap`, this doesn't follow its target.
+pub fn tap_at(tab: BrowserTab, point: (F64, F64)) {
+  page = tab.bounding_box(css("html"))
+  tab.finger_down(css("html"), point.0 - page.x, point.1 - page.y)
+  tab.finger_up()
+}
+
+// How far the page has been scrolled, in pixels.
+pub fn scrolled(tab: BrowserTab) -> F64 { -tab.bounding_box(css("html")).y }
+
+pub fn scroll_page(tab: BrowserTab, pixels: F64) {
+  tab.scroll_by(css("html"), 0.0, pixels)
+  wait(500ms)
+}
+
+pub fn scroll_to_foot(tab: BrowserTab) { scroll_page(tab, 5000.0) }

@@ -1,0 +1,51 @@
+// Playing while the page is scrolled.
+import test_tabs { css }
+import ./helpers {
+  Device, QuietSpeaker, first_visit, middle_of, saved_layout, scroll_to_foot, scrolled, tap_at,
+}
+import ./sound/speaker { Speaker }
+
+with test_tabs, Speaker = QuietSpeaker {}
+
+test "at the foot of the page, a tile that's dragged up one step lands one step up" {
+  set_time_limit(120s)
+  (device, width, height) =
+    each((Device.finger, 820, 1180), (Device.finger, 768, 1024), (Device.mouse, 900, 1000))
+  tab = first_visit(device, width, height)
+  scroll_to_foot(tab)
+  expect scrolled(tab) > 0.0
+  sky = tab.bounding_box(css("#sky"))
+  (step, x) = (sky.height / 12.0, sky.width * 0.375)
+
+  // This is in the amber tile's third row.
+  y = 6.5 * step
+  if device == :finger {
+    tab.finger_down(css("#sky"), x, y)
+  } else {
+    tab.point_at(css("#sky"), x, y)
+    tab.pointer_down()
+  }
+
+  for part in [0.25, 0.5, 0.75, 1.0] {
+    if device == :finger {
+      tab.finger_move(css("#sky"), x, y - part * step)
+    } else {
+      tab.point_at(css("#sky"), x, y - part * step)
+    }
+
+    expect tab.bounding_box(css("#sky")) == sky
+  }
+
+  if device == :finger { tab.finger_up() } else { tab.pointer_up() }
+  expect saved_layout(tab, 0) == "1ef-2-0af-1" and tab.bounding_box(css("#sky")) == sky
+}
+
+test "at the foot of the page, two taps on the same point both press Backward" {
+  tab = first_visit(:finger, 390, 844)
+  scroll_to_foot(tab)
+  backward = middle_of(tab, "Backward")
+  for tiles in ["0ee-2-0af-1", "1ee-2-0af-1"] {
+    tap_at(tab, backward)
+    expect saved_layout(tab, 0) == tiles
+  }
+}

@@ -1,7 +1,10 @@
 // Playing while the page is scrolled.
-import test_tabs { css }
+import random
+import test_tabs { BoundingBox, BrowserTab, css, wait }
+import ./commands { Command }
 import ./helpers {
-  Device, QuietSpeaker, first_visit, middle_of, saved_layout, scroll_to_foot, scrolled, tap_at,
+  Device, QuietSpeaker, first_visit, load_board_of, middle_of, saved_layout, scroll_page,
+  scroll_to_foot, scrolled, tap_at,
 }
 import ./sound/speaker { Speaker }
 
@@ -48,4 +51,39 @@ test "at the foot of the page, two taps on the same point both press Backward" {
     tap_at(tab, backward)
     expect saved_layout(tab, 0) == tiles
   }
+}
+
+// Where the sky, the tray's tiles and the buttons round them are on the screen.
+fn places(tab: BrowserTab) -> List<BoundingBox> {
+  tab.bounding_boxes(css("#sky, .puzzle-bar button, .tools button, .slot"))
+}
+
+test "however far the page is scrolled, no command moves the sky or a button" {
+  set_time_limit(120s)
+  (device, width, height) = each(
+    (Device.finger, 360, 700),
+    (Device.finger, 667, 375),
+    (Device.finger, 820, 1180),
+    (Device.mouse, 900, 1000),
+    (Device.mouse, 1280, 800),
+    (Device.mouse, 1000, 560),
+  )
+  (id, tiles) = each(("first-light", "1ee-2-0af-1"), ("hard-37", "1ab-0gg-0qa-0ug-1la"))
+  tab = first_visit(device, width, height)
+  load_board_of(tab, id, tiles)
+
+  // Each command is given once, hints then finish the tune, and it's broken up again.
+  var rng = random.new(u64(width))
+  var keys = Command.all.map(command => command.keys.replace("mod", "control"))
+  rng.shuffle(edit keys)
+  keys += List.filled(tab.count(css(".slot")), "h") + ["up", "c"]
+  for key in keys {
+    scroll_page(tab, [5000.0, 5000.0, -150.0, -5000.0][rng.below(4)])
+    before = places(tab)
+    tab.press(key)
+    wait(100ms)
+    for i, box in places(tab) { expect (key, box) == (key, before[i]) }
+  }
+
+  expect tab.count(css(".tune")) > 0
 }

@@ -13,6 +13,10 @@
   /* The height of one step of the scale on the board. */
   --row: clamp(18px, min((100dvh - 350px) / 15, 5.4vw), 38px);
   background: #0b0d24;
+  /* The board holds still as the panels grow and shrink. So the scroll bar doesn't come and go,
+     and the browser doesn't scroll to follow a panel. */
+  overflow-y: scroll;
+  overflow-anchor: none;
 }
 
 /* It's always night here, so the look's dark grays give way to blues. */
@@ -60,7 +64,11 @@
 
 @media (width < 60rem), (height < 32rem) {
   .side-panels > :first-child { order: 1; }
-  .workbench { grid-template-columns: minmax(0, 1fr); }
+  .workbench { grid-template: auto 1fr / minmax(0, 1fr); }
+
+  /* Any room that scrolling.stet keeps goes under the verdict, so the panels below stay in sight. */
+  .side-panels { align-self: stretch; }
+  .side-panels > :nth-child(2) { margin-bottom: auto; }
 }
 
 /* A phone that's held sideways has the buttons beside the board. The tray stays under it, since a

@@ -6,6 +6,7 @@ import ./commands
 import ./game
 import ./hand
 import ./puzzle/catalog
+import ./scrolling
 import ./sharing
 import ./sound/speaker { BrowserSpeaker, Speaker }
 import ./views/finale { Collection }
@@ -30,7 +31,7 @@ fn press_key(event: KeyEvent) {
 view Page() {
   <div class="page dark" on.keydown={press_key(event)}>
     <Masthead/>
-    <main class="workbench">
+    <main id="workbench" class="workbench" style.min-height="{scrolling.least_height}px">
       <div class="play-area" key={game.puzzle.id}>
         <div class="puzzle-bar">
           <hgroup class="puzzle-title">

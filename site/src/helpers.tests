@@ -138,11 +138,29 @@ pub fn middle_of(tab: BrowserTab, target: Str) -> (F64, F64) {
   (box.x + box.width / 2.0, box.y + box.height / 2.0)
 }
 
-// Taps a point of the screen, whatever is there. Unlike `tab.tap`, this doesn't follow its target.
+// These go by points of the screen, whatever is there. A step that names its target would follow
+// it, and scroll it into sight.
+pub fn press_at(tab: BrowserTab, device: Device, point: (F64, F64)) {
+  if device == :finger {
+    tab.finger_down(css("html"), point.0, point.1 + scrolled(tab))
+  } else {
+    move_to(tab, device, point)
+    tab.pointer_down()
+  }
+}
+
+pub fn move_to(tab: BrowserTab, device: Device, point: (F64, F64)) {
+  (x, y) = (point.0, point.1 + scrolled(tab))
+  if device == :finger { tab.finger_move(css("html"), x, y) } else { tab.point_at(css("html"), x, y) }
+}
+
+pub fn let_go(tab: BrowserTab, device: Device) {
+  if device == :finger { tab.finger_up() } else { tab.pointer_up() }
+}
+
 pub fn tap_at(tab: BrowserTab, point: (F64, F64)) {
-  page = tab.bounding_box(css("html"))
-  tab.finger_down(css("html"), point.0 - page.x, point.1 - page.y)
-  tab.finger_up()
+  press_at(tab, :finger, point)
+  let_go(tab, :finger)
 }
 
 // How far the page has been scrolled, in pixels.

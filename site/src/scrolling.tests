@@ -3,8 +3,8 @@ import random
 import test_tabs { BoundingBox, BrowserTab, css, wait }
 import ./commands { Command }
 import ./helpers {
-  Device, QuietSpeaker, first_visit, load_board_of, middle_of, saved_layout, scroll_page,
-  scroll_to_foot, scrolled, tap_at,
+  Device, QuietSpeaker, finish_by_hints, first_visit, let_go, load_board_of, middle_of, move_to,
+  press_at, saved_layout, scroll_page, scroll_to_foot, scrolled, tap_at,
 }
 import ./sound/speaker { Speaker }
 
@@ -18,28 +18,17 @@ test "at the foot of the page, a tile that's dragged up one step lands one step 
   scroll_to_foot(tab)
   expect scrolled(tab) > 0.0
   sky = tab.bounding_box(css("#sky"))
-  (step, x) = (sky.height / 12.0, sky.width * 0.375)
+  step = sky.height / 12.0
 
   // This is in the amber tile's third row.
-  y = 6.5 * step
-  if device == :finger {
-    tab.finger_down(css("#sky"), x, y)
-  } else {
-    tab.point_at(css("#sky"), x, y)
-    tab.pointer_down()
-  }
-
+  (x, y) = (sky.x + sky.width * 0.375, sky.y + 6.5 * step)
+  press_at(tab, device, (x, y))
   for part in [0.25, 0.5, 0.75, 1.0] {
-    if device == :finger {
-      tab.finger_move(css("#sky"), x, y - part * step)
-    } else {
-      tab.point_at(css("#sky"), x, y - part * step)
-    }
-
+    move_to(tab, device, (x, y - part * step))
     expect tab.bounding_box(css("#sky")) == sky
   }
 
-  if device == :finger { tab.finger_up() } else { tab.pointer_up() }
+  let_go(tab, device)
   expect saved_layout(tab, 0) == "1ef-2-0af-1" and tab.bounding_box(css("#sky")) == sky
 }
 
@@ -86,4 +75,26 @@ test "however far the page is scrolled, no command moves the sky or a button" {
   }
 
   expect tab.count(css(".tune")) > 0
+}
+
+test "the room that's kept at the foot is given back on scrolling up, or in another puzzle" {
+  tab = first_visit(:finger, 390, 844)
+  tab.press("b")
+  plain_height = tab.bounding_box(css("html")).height
+  tab.press("b")
+  scroll_to_foot(tab)
+  rules = tab.bounding_box(css(".rules"))
+  tab.press("b")
+  expect tab.bounding_box(css(".rules")) == rules
+  expect tab.bounding_box(css("html")).height > plain_height + 100.0
+  if each(true, false) {
+    scroll_page(tab, -300.0)
+    expect tab.bounding_box(css("html")).height == plain_height
+  } else {
+    finish_by_hints(tab)
+    tab.press_in("Next puzzle", "enter")
+    wait(100ms)
+    [rule_list, verdict] = tab.bounding_boxes(css(".panel")) else panic("there are two panels")
+    expect rule_list.y - verdict.y - verdict.height < 13.0
+  }
 }

@@ -1,5 +1,7 @@
-.coach { margin: 0; color: #ffe9a8; }
-.coach :global(svg) { display: inline; margin-right: 0.4rem; vertical-align: -0.15em; }
+.coach-room { display: grid; color: #ffe9a8; }
+.coach, .unsaid { grid-area: 1 / 1; margin: 0; }
+.unsaid { visibility: hidden; }
+.coach-room :global(svg) { display: inline; margin-right: 0.4rem; vertical-align: -0.15em; }
 
 .help { width: min(38rem, 100vw - 1.5rem); max-width: none; }
 header { display: flex; align-items: center; justify-content: space-between; }
@@ -14,5 +16,5 @@ b { color: white; }
 
 /* A phone that's held sideways, as in style.css. */
 @media (width >= 35rem) and (height < 32rem) {
-  .coach { grid-area: coach; font-size: 0.8rem; line-height: 1.25; }
+  .coach-room { grid-area: coach; font-size: 0.8rem; line-height: 1.25; }
 }

@@ -4,19 +4,36 @@ import widgets/shortcuts
 import ../commands
 import ../game
 
-// Talks the player through the first puzzle, until they've solved it.
+table Advice | sentences: Str {
+  flip | "Each ridge is a scrap of melody. The amber one doesn’t meet its neighbor, so try Backward."
+  lay | "Drag the other tiles up from the tray. Flip and slide each until its notes light the rings."
+  mend | "Red marks show what to mend. Pick a tile, and flip it or slide it. Hint helps if you’re stuck."
+}
+
+live advice: Advice? = if game.place != :twelve(0) or game.notes.standing(game.puzzle) != :unsolved {
+  none
+} else if game.board == game.puzzle.opening_board() and game.selected == 0 {
+  Advice.flip
+} else if game.board.pieces.any(piece => piece.spot is none) {
+  Advice.lay
+} else {
+  Advice.mend
+}
+
+// Talks the player through the first puzzle, until they've solved it. It keeps room for its longest
+// advice until the puzzle is left, so that the buttons below never move.
 pub view Coach() {
-  if game.place != :twelve(0) or game.notes.standing(game.puzzle) != :unsolved { return }
-  <p class="coach">
-    <Icon name={icons.sparkles}/>
-    if game.board == game.puzzle.opening_board() and game.selected == 0 {
-      "Each ridge is a scrap of melody. The amber one doesn’t meet its neighbor, so try Backward."
-    } else if game.board.pieces.any(piece => piece.spot is none) {
-      "Drag the other tiles up from the tray. Flip and slide each until its notes light the rings."
-    } else {
-      "Red marks show what to mend. Pick a tile, and flip it or slide it. Hint helps if you’re stuck."
+  var has_room = @advice is not none
+
+  if not @has_room { return }
+  <div class="coach-room">
+    for said in Advice.all {
+      <p class={if said == @advice { "coach" } else { "unsaid" }}>
+        <Icon name={icons.sparkles}/>
+        {said.sentences}
+      </p>
     }
-  </p>
+  </div>
 }
 
 pub view Help(on.close) {

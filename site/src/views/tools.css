@@ -4,7 +4,7 @@
 
 .play { min-width: 6rem; min-height: 2.5rem; margin-left: auto; }
 
-.chosen { min-width: 5.2rem; font-weight: 600; color: var(--tile); }
+.chosen { width: 5.2rem; white-space: nowrap; font-weight: 600; color: var(--tile); }
 
 .flip {
   border-color: color-mix(in oklab, var(--tile) 70%, transparent);
@@ -12,7 +12,9 @@
 }
 
 .flip:hover { background: color-mix(in oklab, var(--tile) 32%, transparent); }
-.place { min-width: 7.5rem; margin-left: auto; }
+
+/* Either label fits with room to spare, so this keeps its width. */
+.place { min-width: 7.5rem; margin-left: auto; padding-inline: 0.3rem; }
 
 @media (width < 48rem) {
   .tools { display: grid; grid-template-columns: repeat(6, 1fr); }

@@ -26,7 +26,10 @@
 
 .slot[aria-pressed="true"] { box-shadow: 0 0 0 2px white, 0 0 18px var(--tile); }
 .slot.flipped { background-image: var(--stripes); }
-.slot.is-laid { opacity: 0.22; box-shadow: none; border: 1px dashed var(--tile); cursor: pointer; }
+.slot.is-laid { opacity: 0.22; box-shadow: none; cursor: pointer; }
+
+/* A border on the slot itself would change its width, and move the others. */
+.slot.is-laid::after { content: ""; position: absolute; inset: 0; border: 1px dashed var(--tile); border-radius: inherit; }
 
 .carried {
   position: fixed;

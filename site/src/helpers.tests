@@ -59,6 +59,11 @@ pub fn finish_by_hints(tab: BrowserTab) {
 
 pub fn open_list(tab: BrowserTab) { tab.click(css(".masthead button:first-of-type")) }
 
+pub fn choose_easy(tab: BrowserTab) {
+  open_list(tab)
+  tab.click(css(".trail-easy .puzzle-card"))
+}
+
 pub fn open_number(tab: BrowserTab, trail: Str, typed: Str) {
   open_list(tab)
   tab.type("{trail} number", typed)

@@ -1,6 +1,9 @@
 // What can be seen on a desk's screen, and on a phone's held either way.
 import test_tabs { BoundingBox, BrowserTab, css, open_blank_tab, open_tab, wait }
-import ../helpers { load_board, load_board_of, open_number, stroke }
+import ../helpers {
+  choose_easy, first_visit, load_board, load_board_of, middle_of, open_number, saved_layout_of,
+  stroke, tap_at,
+}
 import ../model { modeled }
 import ../puzzle/helpers as boards
 import ../puzzle/layout
@@ -244,6 +247,28 @@ test "each trail's most crowded puzzle fits every screen, with its count of flip
       expect not tab.overflows_horizontally(css("html, .tools button, .board-tools, .scorecard"))
     }
   }
+}
+
+test "on a small phone that's held sideways, a trail has Undo, Redo and the rest" {
+  set_time_limit(120s)
+  (width, height) = each((667, 375), (568, 320), (700, 360))
+  tab = first_visit(:finger, width, height)
+  choose_easy(tab)
+  for (label, tiles) in [
+    ("Lay down", "0ae-0-0-0"), ("Higher", "0af-0-0-0"), ("Undo", "0ae-0-0-0"),
+    ("Redo", "0af-0-0-0"),
+  ] {
+    wait(1s)
+    tap_at(tab, middle_of(tab, label))
+    expect saved_layout_of(tab, "easy-1") == tiles
+  }
+
+  window = BoundingBox { x: 0.0, y: 0.0, width: F64(width), height: F64(height) }
+  for label in ["Mute", "Hint", "Play", "Start over"] {
+    expect is_within(tab.bounding_box(label), window)
+  }
+
+  expect not tab.overflows_horizontally(css("html"))
 }
 
 test "the help and the list of puzzles each fit a desk's screen" {

@@ -1,8 +1,8 @@
 // What can be seen on a desk's screen, and on a phone's held either way.
 import test_tabs { BoundingBox, BrowserTab, css, open_blank_tab, open_tab, wait }
 import ../helpers {
-  choose_easy, first_visit, load_board, load_board_of, middle_of, open_number, saved_layout_of,
-  stroke, tap_at,
+  Device, choose_easy, first_visit, load_board, load_board_of, middle_of, open_number,
+  saved_layout_of, stroke, tap_at,
 }
 import ../model { modeled }
 import ../puzzle/helpers as boards
@@ -269,6 +269,26 @@ test "on a small phone that's held sideways, a trail has Undo, Redo and the rest
   }
 
   expect not tab.overflows_horizontally(css("html"))
+}
+
+test "at every width from 360 up, each button is whole, big enough, and clear of the others" {
+  set_time_limit(120s)
+  tab = first_visit(each(Device.all), 360, 700)
+  load_board_of(tab, each("falling-blocks", "easy-1", "medium-999"), "")
+
+  // The layout changes at a height of 512, and at widths of 560, 768 and 960.
+  for height in [320, 512] {
+    for width in List.filled_by(11, i => 360 + 60 * i) + [559, 560, 767, 768, 959] {
+      tab.resize(width, height)
+      page = tab.bounding_box(css("html"))
+      expect not tab.overflows_horizontally(css("html, .board-tools, .tools button"))
+      boxes = tab.bounding_boxes(css(".masthead button, .puzzle-bar button, .tools button, #sky"))
+      for i, box in boxes {
+        expect is_within(box, page) and box.width >= 24.0 and box.height >= 24.0
+        expect not boxes[..i].any(other => other.overlaps(box))
+      }
+    }
+  }
 }
 
 test "the help and the list of puzzles each fit a desk's screen" {

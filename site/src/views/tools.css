@@ -33,7 +33,7 @@
   .tools button.icon { width: auto; grid-column: span 1; }
   .tools .place { grid-area: auto / span 2; margin: 0; }
   .chosen { display: none; }
-  .board-tools { flex: 1; flex-wrap: nowrap; gap: 0; }
+  .board-tools { flex: 100%; flex-wrap: nowrap; gap: 0; }
   .board-tools button { height: 2.5rem; min-height: 0; padding-inline: 0.4rem; }
   .board-tools button.icon { flex: 1; width: 0; min-width: 0; padding: 0; }
   .play { min-width: 4.75rem; }

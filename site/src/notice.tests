@@ -1,0 +1,60 @@
+// The notices about hints and turns.
+import test_tabs { BrowserTab, css, wait }
+import ./helpers {
+  QuietSpeaker, choose_easy, first_visit, let_go, middle_of, move_to, open_number, press_at,
+  saved_layout, saved_layout_of, scrolled, tap_at,
+}
+import ./sound/speaker { Speaker }
+
+with test_tabs, Speaker = QuietSpeaker {}
+
+const notice = ".toast"
+
+fn showing(tab: BrowserTab) -> List<Text> { tab.texts(css("{notice} > span")) }
+
+fn tap_all(tab: BrowserTab, labels: [Str]) {
+  for label in labels {
+    tap_at(tab, middle_of(tab, label))
+    wait(500ms)
+  }
+}
+
+test "on a narrow phone, Higher can be tapped while a notice says to slide the tile higher" {
+  tab = first_visit(:finger, 360, 700)
+  tap_all(tab, ["Lower", "Lower", "Lower", "Upside down"])
+  expect saved_layout(tab, 0) == "1eb-2-0af-1"
+  expect showing(tab) == ["The Amber tile has no room to turn. Slide it higher first."]
+  tap_all(tab, ["Higher"])
+  expect saved_layout(tab, 0) == "1ec-2-0af-1"
+}
+
+test "a notice goes when another puzzle opens" {
+  tab = first_visit(:finger, 360, 700)
+  tap_all(tab, ["Lower", "Lower", each("Upside down", "Hint")])
+  expect showing(tab).size == 1
+  tap_all(tab, ["Puzzle 1 of 12"])
+  tab.tap(css(".trail-easy .puzzle-card"))
+  expect tab.texts(css("h2")) == ["Easy 1"] and showing(tab) == []
+}
+
+test "on a narrow phone, the next tile can be dragged from the tray while a hint's notice shows" {
+  tab = first_visit(:finger, 360, 700)
+  choose_easy(tab)
+  wait(1s)
+  tap_all(tab, ["Hint"])
+  expect saved_layout_of(tab, "easy-1") == "0ae-0-0-0"
+  expect showing(tab) == ["The Amber tile fits like this at bar 1, beat 1."]
+  (x, y) = middle_of(tab, "Teal tile")
+  press_at(tab, :finger, (x, y))
+  move_to(tab, :finger, (x, middle_of(tab, css("#sky")).1))
+  let_go(tab, :finger)
+  expect saved_layout_of(tab, "easy-1") == "0ae-0ee-0-0" and scrolled(tab) == 0.0
+}
+
+test "three quick hints leave only the newest notice" {
+  tab = first_visit(:finger, 360, 700)
+  open_number(tab, "Hard", "37")
+  wait(1s)
+  tap_all(tab, ["Hint", "Hint", "Hint"])
+  expect showing(tab) == ["The Amber tile fits like this at bar 5, beat 2."]
+}

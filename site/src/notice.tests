@@ -1,8 +1,8 @@
 // The notices about hints and turns.
 import test_tabs { BrowserTab, css, wait }
 import ./helpers {
-  QuietSpeaker, choose_easy, first_visit, let_go, middle_of, move_to, open_number, press_at,
-  saved_layout, saved_layout_of, scrolled, tap_at,
+  Device, QuietSpeaker, load_board_of, scroll_page, choose_easy, first_visit, let_go, middle_of,
+  move_to, open_number, press_at, saved_layout, saved_layout_of, scrolled, tap_at,
 }
 import ./sound/speaker { Speaker }
 
@@ -57,4 +57,41 @@ test "three quick hints leave only the newest notice" {
   wait(1s)
   tap_all(tab, ["Hint", "Hint", "Hint"])
   expect showing(tab) == ["The Amber tile fits like this at bar 5, beat 2."]
+}
+
+test "whatever a notice says, it's alone and in sight, and covers nothing that's needed" {
+  set_time_limit(120s)
+  (device, width, height) = each(
+    (Device.finger, 360, 700),
+    (Device.finger, 568, 320),
+    (Device.finger, 667, 375),
+    (Device.finger, 800, 380),
+    (Device.mouse, 1280, 800),
+  )
+
+  // Each of these tiles has no room to turn, and the last is given the longest notice.
+  (id, tiles, name) = each(
+    ("first-light", "1eb-2-0af-1", "Amber tile"),
+    ("hard-37", "0-0-0-0ua-0", "Lime tile"),
+    ("the-notebook", "0-0-0-1ac-0-0-0", "Lime tile"),
+  )
+  tab = first_visit(device, width, height)
+  load_board_of(tab, id, tiles)
+  tab.press_in(name, "enter")
+  for (key, said) in [
+    ("u", "no room"), ("u", "no room"), ("h", "fits"), ("h", "fits"), ("h", "fits"),
+  ] {
+    scroll_page(tab, -5000.0)
+    tab.press(key)
+    for pixels in [0.0, 200.0, 5000.0] {
+      scroll_page(tab, pixels)
+      expect showing(tab).size == 1 and showing(tab)[0].contains(said)
+      expect tab.count(css("{notice} button")) <= 1
+      box = tab.bounding_box(css(notice))
+      expect box.x >= 0.0 and box.x + box.width <= F64(width)
+      expect box.y >= 0.0 and box.y + box.height <= F64(height)
+      needed = tab.bounding_boxes(css("#sky, .tray, .tools, .puzzle-bar button, .masthead button"))
+      expect not needed.any(other => other.overlaps(box))
+    }
+  }
 }

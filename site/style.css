@@ -97,7 +97,7 @@
   .puzzle-title h2 { font-size: 1rem; }
   .puzzle-title p { font-size: 0.8rem; line-height: 1.25; }
 
-  /* A notice fits under the buttons, clear of the tray. */
+  /* A toast fits under the buttons, clear of the tray. */
   .notices { --toasts-inset: auto 0.5rem 0.5rem auto; width: 17rem; font-size: 0.85rem; }
 }
 

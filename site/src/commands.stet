@@ -1,14 +1,13 @@
 // One list of commands feeds the buttons and the keys, so that they can't disagree.
 import widgets/shortcuts
-import widgets/toasts
 import ./game
 import ./hand
 import ./music/scale { highest_pitch, lowest_pitch }
+import ./notice
 import ./player
 import ./puzzle/board { Board }
 import ./puzzle/catalog { Place }
 import ./puzzle/hints
-import ./puzzle/moves { Obstacle }
 import ./words
 
 pub table Command | label: Str     | keys: Str {
@@ -62,11 +61,11 @@ pub fn run(command: Command) {
   if game.is_dragging and command is not :backward | :upside_down { return }
 
   if command == :upside_down and game.obstacle_to_turning is some(obstacle) {
-    explain_refusal(obstacle)
+    notice.show(:refusal, words.no_room_to_turn(game.selected, obstacle))
     return
   }
 
-  explain_refusal.stop()
+  if notice.current?.topic == :refusal { notice.dismiss() }
   match command {
     :backward => game.flip(:backward)
     :upside_down => game.turn_over()
@@ -88,27 +87,17 @@ pub fn run(command: Command) {
   if command.moves_a_tile() { player.answer_change() }
 }
 
-// A toast with a button goes when its action stops, so these never pile up over a phone's tools.
-action explain_refusal(obstacle: Obstacle) {
-  restart if running
-
-  _ = await toasts.show_with_button(
-    words.no_room_to_turn(game.selected, obstacle),
-    "OK",
-    duration: 5s,
-  )
-}
-
 fn give_hint() {
   hint = hints.next(game.rulebook, game.board) else panic("every puzzle has a tune")
   game.follow(hint)
   place = words.beat_name(game.rulebook.meter, hint.spot.beat)
-  toasts.show("The {words.tile_name(hint.index)} fits like this at {place}.", duration: 3s)
+  notice.show(:hint, "The {words.tile_name(hint.index)} fits like this at {place}.")
 }
 
 pub fn open_puzzle(place: Place) {
   hand.abandon_drag()
   player.stop()
+  notice.dismiss()
   game.open(place)
 }
 

@@ -156,7 +156,11 @@ pub fn press_at(tab: BrowserTab, device: Device, point: (F64, F64)) {
 
 pub fn move_to(tab: BrowserTab, device: Device, point: (F64, F64)) {
   (x, y) = (point.0, point.1 + scrolled(tab))
-  if device == :finger { tab.finger_move(css("html"), x, y) } else { tab.point_at(css("html"), x, y) }
+  if device == :finger {
+    tab.finger_move(css("html"), x, y)
+  } else {
+    tab.point_at(css("html"), x, y)
+  }
 }
 
 pub fn let_go(tab: BrowserTab, device: Device) {

@@ -1,8 +1,8 @@
 // The notices about hints and turns.
-import test_tabs { BrowserTab, css, wait }
+import test_tabs { BrowserTab, css, open_tab, wait }
 import ./helpers {
-  Device, QuietSpeaker, load_board_of, scroll_page, choose_easy, first_visit, let_go, middle_of,
-  move_to, open_number, press_at, saved_layout, saved_layout_of, scrolled, tap_at,
+  Device, QuietSpeaker, load_board_of, scroll_page, choose_easy, click_all, first_visit, let_go,
+  middle_of, move_to, open_number, press_at, saved_layout, saved_layout_of, scrolled, tap_at,
 }
 import ./sound/speaker { Speaker }
 
@@ -72,7 +72,7 @@ test "whatever a notice says, it's alone and in sight, and covers nothing that's
   // Each of these tiles has no room to turn, and the last is given the longest notice.
   (id, tiles, name) = each(
     ("first-light", "1eb-2-0af-1", "Amber tile"),
-    ("hard-37", "0-0-0-0ua-0", "Lime tile"),
+    ("hard-37", "0-0-0-0ui-0", "Lime tile"),
     ("the-notebook", "0-0-0-1ac-0-0-0", "Lime tile"),
   )
   tab = first_visit(device, width, height)
@@ -94,4 +94,22 @@ test "whatever a notice says, it's alone and in sight, and covers nothing that's
       expect not needed.any(other => other.overlaps(box))
     }
   }
+}
+
+test "a notice goes by itself, or when it's dismissed, and a newer one has its full time" {
+  tab = open_tab("/")
+  click_all(tab, ["Lower", "Lower", "Upside down"])
+  wait(4500ms)
+  expect showing(tab).size == 1
+  wait(1s)
+  expect showing(tab) == []
+  tab.click("Hint")
+  wait(2s)
+  click_all(tab, ["Hint", "Play"])
+  wait(2500ms)
+  expect showing(tab).size == 1
+  wait(1s)
+  expect showing(tab) == []
+  click_all(tab, ["Undo", "Hint", "Dismiss"])
+  expect showing(tab) == []
 }

@@ -5,12 +5,13 @@ import ../commands
 import ../game
 
 table Advice | sentences: Str {
-  flip | "Each ridge is a scrap of melody. The amber one doesn’t meet its neighbor, so try Backward."
-  lay | "Drag the other tiles up from the tray. Flip and slide each until its notes light the rings."
-  mend | "Red marks show what to mend. Pick a tile, and flip it or slide it. Hint helps if you’re stuck."
+  flip       | "Each ridge is a scrap of melody. The amber one doesn’t meet its neighbor, so try Backward."
+  lay        | "Drag the other tiles up from the tray. Flip and slide each until its notes light the rings."
+  mend       | "Red marks show what to mend. Pick a tile, and flip it or slide it. Hint helps if you’re stuck."
 }
 
-live advice: Advice? = if game.place != :twelve(0) or game.notes.standing(game.puzzle) != :unsolved {
+live advice: Advice? = if game.place != :twelve(0)
+    or game.notes.standing(game.puzzle) != :unsolved {
   none
 } else if game.board == game.puzzle.opening_board() and game.selected == 0 {
   Advice.flip

@@ -6,7 +6,7 @@ live beat_now: Int? = player.playhead.map(tick => tick / ticks_per_beat)
 
 // The bass line, with the beats counted out beneath it.
 pub view Lake() {
-  <div class="lake" role="img" aria-label="The bass line">
+  <div id="lake" class="lake" role="img" aria-label="The bass line">
     <div class="bass">
       for i, pitch in game.rulebook.bass key i {
         <span

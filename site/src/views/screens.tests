@@ -203,9 +203,8 @@ test "on a sideways phone, a notice covers neither the tray nor the tools" {
   tab = open_on(:sideways, notebook, nine_faults)
   tab.click("Hint")
   wait(1s)
-  notice = tab.bounding_box(css(".notices"))
-  expect tab.has_text(css(".notices"), "fits like this")
-    and is_within(notice, Screen.sideways.box())
+  notice = tab.bounding_box(css(".toast"))
+  expect tab.has_text(css(".toast"), "fits like this") and is_within(notice, Screen.sideways.box())
   expect not tab.bounding_boxes(css(".tray, .tools")).any(box => box.overlaps(notice))
 }
 

@@ -11,6 +11,7 @@ import ../words
 import ./geometry { percent, rows, x_of, y_of }
 import ./lake { Lake }
 import ./marks { Marks }
+import ./notice_strip { NoticeStrip }
 import ./ridge { Ridge }
 
 live beats = game.board.beats
@@ -46,6 +47,7 @@ pub view Stage() {
       <Marks/>
       if player.playhead is some(tick) { <Playhead tick={tick}/> }
     </div>
+    <NoticeStrip/>
     <Lake/>
   </section>
 }

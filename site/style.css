@@ -92,6 +92,9 @@
     gap: 0.3rem 0.5rem;
   }
 
+  /* With no advice under them, the tools can run on beside the tray, and don't push it down. */
+  .play-area > .stage + .tools { grid-row-end: -1; align-self: start; }
+
   .puzzle-bar { grid-area: bar; gap: 0.2rem; }
   .puzzle-title { width: 100%; }
   .puzzle-title h2 { font-size: 1rem; }

@@ -263,7 +263,7 @@ test "on a small phone that's held sideways, a trail has Undo, Redo and the rest
   }
 
   window = BoundingBox { x: 0.0, y: 0.0, width: F64(width), height: F64(height) }
-  for label in ["Mute", "Hint", "Play", "Start over"] {
+  for label in ["Mute", "Hint", "Play", "Start over", "Lime tile"] {
     expect is_within(tab.bounding_box(label), window)
   }
 

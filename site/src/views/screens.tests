@@ -122,6 +122,16 @@ test "on a phone that's held sideways, the sky, the tools, the tray and Play are
   expect_all_in_sight(open_on(:sideways, notebook, nine_faults), :sideways, 7)
 }
 
+test "on a narrow phone, a new player sees the sky, the tools, the tray and Play" {
+  tab = first_visit(:finger, Screen.upright.width, Screen.upright.height)
+  expect_all_in_sight(tab, :upright, 4)
+  tab.tap("Backward")
+  expect tab.has_text(css(".coach"), "Drag the other tiles")
+  expect_all_in_sight(tab, :upright, 4)
+  load_board(tab, notebook, "0-0-0-0-0-0-0")
+  expect_all_in_sight(tab, :upright, 7)
+}
+
 test "every puzzle fits a sideways phone, as it opens and when it's full" {
   set_time_limit(120s)
   tab = open_blank_tab()

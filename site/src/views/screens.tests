@@ -112,6 +112,7 @@ fn expect_all_in_sight(tab: BrowserTab, screen: Screen, tile_count: Int) {
   ]
   boxes = needed.map(target => tab.bounding_box(target)) + tab.bounding_boxes(css(".slot"))
   expect boxes.size == 9 + tile_count
+  expect is_within(tab.bounding_box(css(".tray")), screen.box())
   for i, box in boxes {
     expect is_within(box, screen.box()) and box.width >= 24.0 and box.height >= 24.0
     expect not boxes[..i].any(other => other.overlaps(box))
@@ -132,19 +133,20 @@ test "on a narrow phone, a new player sees the sky, the tools, the tray and Play
   expect_all_in_sight(tab, :upright, 7)
 }
 
-test "every puzzle fits a sideways phone, as it opens and when it's full" {
+test "every puzzle fits a phone that's held either way, as it opens and when it's full" {
   set_time_limit(120s)
   tab = open_blank_tab()
 
   // A touch screen makes the buttons bigger.
   if each(true, false) { tab.add_touch_screen() }
   tab.visit("/")
-  tab.resize(Screen.sideways.width, Screen.sideways.height)
+  screen = each(Screen.upright, Screen.sideways)
+  tab.resize(screen.width, screen.height)
   for index, played in modeled {
     for laid in [played.opening_board(), boards.jumbled(played, 0)] {
       load_board(tab, index, layout.of(laid))
-      expect_all_in_sight(tab, :sideways, played.deal.size)
-      expect is_within(tab.bounding_box(css(".summary")), Screen.sideways.box())
+      expect_all_in_sight(tab, screen, played.deal.size)
+      expect screen == :upright or is_within(tab.bounding_box(css(".summary")), screen.box())
       expect not tab.overflows_horizontally(css("html, .tools button, .board-tools"))
     }
   }

@@ -71,6 +71,16 @@
   .side-panels > :nth-child(2) { margin-bottom: auto; }
 }
 
+/* An upright phone has less space and smaller words, so that the tray fits under a full-sized sky. */
+@media (width < 35rem) {
+  .page { padding-top: 0.3rem; }
+  .masthead { margin-bottom: 0.3rem; }
+  .play-area { gap: 0.35rem; }
+  .puzzle-bar { row-gap: 0.2rem; }
+  .puzzle-title h2 { font-size: 1.1rem; }
+  .puzzle-title p { font-size: 0.8rem; line-height: 1.25; }
+}
+
 /* A phone that's held sideways has the buttons beside the board. The tray stays under it, since a
    tile is taken back by dragging it down. */
 @media (width >= 35rem) and (height < 32rem) {

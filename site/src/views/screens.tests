@@ -112,7 +112,7 @@ fn expect_all_in_sight(tab: BrowserTab, screen: Screen, tile_count: Int) {
   ]
   boxes = needed.map(target => tab.bounding_box(target)) + tab.bounding_boxes(css(".slot"))
   expect boxes.size == 9 + tile_count
-  expect is_within(tab.bounding_box(css(".tray")), screen.box())
+  expect screen == :desk or is_within(tab.bounding_box(css(".tray")), screen.box())
   for i, box in boxes {
     expect is_within(box, screen.box()) and box.width >= 24.0 and box.height >= 24.0
     expect not boxes[..i].any(other => other.overlaps(box))

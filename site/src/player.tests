@@ -1,4 +1,6 @@
+import random
 import test_tabs { css, open_tab, wait }
+import ./commands { Command }
 import ./helpers {
   Device, QuietSpeaker, click_all, finish_first_puzzle, load_board, percent_of, stroke,
 }
@@ -243,4 +245,33 @@ test "the count and the bass note that are lit keep time in a waltz" {
   expect tab.count(css(".bass-note.now")) == 1
     and tab.count(css(".bass-note.now:nth-child(3)")) == 1
   expect (percent_of(tab, ".playhead", "left") - 38.89).abs() < 0.01
+}
+
+test "whatever is pressed during play, each tone is timed for the moment that the playhead is at" {
+  set_time_limit(120s)
+  tab = open_tab("/")
+  if each(true, false) { tab.press("m") }
+  var rng = random.new(each(1, 2))
+  var keys =
+    Command.all.map(command => command.keys.replace("mod", "control")) + List.filled(5, "m")
+  rng.shuffle(edit keys)
+
+  // A speaker counts a tone's start in seconds from when it was last told to start over.
+  var seconds = 0.0, heard = 0
+  for key in ["p"] + keys {
+    starts = Speaker.start_over.calls.size
+    tab.press(key)
+    if Speaker.start_over.calls.size > starts { seconds = 0.0 }
+    for _ in 0..12 {
+      wait(50ms)
+      for call in Speaker.play.calls[heard..] {
+        expect seconds - 0.01 <= call.args.tone.start <= seconds + 0.06
+      }
+
+      heard = Speaker.play.calls.size
+      seconds += 0.05
+    }
+  }
+
+  expect heard >= 5
 }

@@ -9,6 +9,7 @@ pub data QuietSpeaker {}
 
 pub QuietSpeaker is Speaker {
   fn start_over(self) {}
+  fn hush(self) {}
   fn play(self, _tone: Tone) {}
 }
 

@@ -40,7 +40,7 @@ pub fn recite_or_stop(tune: Board) {
 
 pub fn mute_or_unmute() {
   @is_muted = not @is_muted
-  Speaker.start_over()
+  Speaker.hush()
 }
 
 // Lets the player hear the selected tile, unless they're listening to the whole tune.

@@ -145,6 +145,12 @@ test "a muted page makes no sound, but still shows the beat" {
   expect notes(:lead) == [72]
 }
 
+test "Mute cuts off what's sounding" {
+  tab = open_tab("/")
+  click_all(tab, ["Play", "Mute"])
+  expect Speaker.hush.calls.size == 1
+}
+
 test "the original can be heard whatever is on the board, and the firefly doesn't mislead" {
   tab = open_tab("/")
   finish_first_puzzle(tab)

@@ -6,6 +6,9 @@ import ./synth
 pub port Speaker {
   // Silences what's playing. The tones that follow are timed from this moment.
   start_over()
+
+  // Silences what's playing, but goes on keeping the same time.
+  hush()
   play(tone: Tone)
 }
 
@@ -24,6 +27,8 @@ pub data BrowserSpeaker {}
 pub BrowserSpeaker is Speaker {
   fn start_over(self) { replace_performance() }
 
+  fn hush(self) { replace_volume() }
+
   fn play(self, tone: Tone) { schedule(tone) }
 }
 
@@ -33,6 +38,12 @@ fn replace_performance() {
   }
 
   @performance = begin_performance()
+}
+
+fn replace_volume() {
+  origin = copy @performance?.origin
+  replace_performance()
+  if edit @performance is some(current) { current.origin = origin else current.origin }
 }
 
 fn schedule(tone: Tone) {

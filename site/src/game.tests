@@ -1,6 +1,6 @@
 import test_tabs { TabStorageArea, css, open_blank_tab, open_tab, wait }
 import ./helpers {
-  amber, click_all, crest, drawn_at, finish_first_puzzle, open_puzzle, saved_layout,
+  amber, click_all, crest, drawn_at, finish_first_puzzle, open_puzzle, save_key, saved_layout,
 }
 
 with test_tabs
@@ -52,11 +52,7 @@ test "a tune stays found after the board is cleared, and another tab's play does
 test "damaged saves give a fresh start, and a made-up tune earns nothing" {
   tab = open_tab("/")
   made_up = `{"last_played":"gone","entries":{"first-light":{"working":"9","tunes":["0-0-0-0"]}}}`
-  tab.store(
-    each(TabStorageArea.unsent, TabStorageArea.local),
-    "turn-the-tune-over",
-    each("not JSON", made_up),
-  )
+  tab.store(each(TabStorageArea.unsent, TabStorageArea.local), save_key, each("not JSON", made_up))
   tab.reload()
   expect tab.count(css(".laid")) == 2
   tab.click("Puzzle 1 of 12")
@@ -66,11 +62,11 @@ test "damaged saves give a fresh start, and a made-up tune earns nothing" {
 test "a save in the default area is carried on from, and is left as it was" {
   older = `{"last_played":"night-sky","entries":{"night-sky":{"working":"0ad-0-0-0","tunes":[]},"first-light":{"working":"0-0-0-0","tunes":["0ee-0md-0af-0id"]}}}`
   tab = open_blank_tab()
-  tab.store(:local, "turn-the-tune-over", older)
+  tab.store(:local, save_key, older)
   tab.visit("/")
   tab.click("Higher")
   tab.reload()
-  expect saved_layout(tab, 3) == "0ae-0-0-0" and tab.stored(:local, "turn-the-tune-over") == older
+  expect saved_layout(tab, "night-sky") == "0ae-0-0-0" and tab.stored(:local, save_key) == older
   tab.click("Puzzle 4 of 12")
   expect tab.is_visible("First Light, original found")
 }
@@ -110,7 +106,7 @@ test "two tabs that are played by turns pool their tunes, and the board changed 
 test "a board that's reached by Undo or Redo is the one that's saved" {
   tab = open_tab("/")
   click_all(tab, ["Higher", "Higher", "Undo", "Undo"])
-  expect saved_layout(tab, 0) == "1ee-2-0af-1"
+  expect saved_layout(tab, "first-light") == "1ee-2-0af-1"
   tab.click("Redo")
-  expect saved_layout(tab, 0) == "1ef-2-0af-1"
+  expect saved_layout(tab, "first-light") == "1ef-2-0af-1"
 }

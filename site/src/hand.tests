@@ -89,7 +89,7 @@ test "a tile can be flipped in midair, but the board can't be cleared under it" 
 test "a flip in midair earns no tune, and Escape takes it back" {
   // Flipping the amber tile where it lies would make the original.
   tab = open_tab("/")
-  load_board(tab, 0, "1ee-0md-0af-0id")
+  load_board(tab, "first-light", "1ee-0md-0af-0id")
   tab.hover("Amber tile at bar 2, beat 1")
   tab.pointer_down()
   tab.hover("Lime tile")
@@ -97,19 +97,19 @@ test "a flip in midair earns no tune, and Escape takes it back" {
   expect tab.is_visible("4 beats to fill") and tab.count(css(".tune")) == 0
   tab.press("escape")
   tab.pointer_up()
-  expect saved_layout(tab, 0) == "1ee-0md-0af-0id" and tab.is_disabled("Undo")
+  expect saved_layout(tab, "first-light") == "1ee-0md-0af-0id" and tab.is_disabled("Undo")
 }
 
 test "a tile that's flipped in midair finishes a tune only when it's dropped, as one step" {
   tab = open_tab("/")
-  load_board(tab, 0, "1-0md-0af-0id")
+  load_board(tab, "first-light", "1-0md-0af-0id")
   carry(tab, "Amber tile", 6.0, 2.5)
   tab.press("b")
   expect tab.count(css(".dawn")) == 1 and tab.is_visible("Play")
   tab.pointer_up()
-  expect saved_layout(tab, 0) == "0ee-0md-0af-0id" and tab.is_visible("Stop")
+  expect saved_layout(tab, "first-light") == "0ee-0md-0af-0id" and tab.is_visible("Stop")
   tab.click("Undo")
-  expect saved_layout(tab, 0) == "1-0md-0af-0id" and tab.is_disabled("Undo")
+  expect saved_layout(tab, "first-light") == "1-0md-0af-0id" and tab.is_disabled("Undo")
 }
 
 test "whatever is pressed in midair, abandoning the drag leaves the game as it was" {
@@ -117,7 +117,7 @@ test "whatever is pressed in midair, abandoning the drag leaves the game as it w
   tab = open_tab("/")
   finish_first_puzzle(tab)
   click_all(tab, ["Stop", "Backward", "Higher", "Undo"])
-  before = (saved_layout(tab, 0), crest(tab, teal), tab.screen())
+  before = (saved_layout(tab, "first-light"), crest(tab, teal), tab.screen())
   over = each("Lime tile at bar 3, beat 1", "Lime tile")
 
   // Pressing a collected tune is the one way to change the board that isn't a command.
@@ -128,7 +128,7 @@ test "whatever is pressed in midair, abandoning the drag leaves the game as it w
     tab.press_in("Tune 1, the original", keys)
     tab.press("escape")
     tab.pointer_up()
-    expect (saved_layout(tab, 0), crest(tab, teal), tab.screen()) == before
+    expect (saved_layout(tab, "first-light"), crest(tab, teal), tab.screen()) == before
   }
 }
 
@@ -209,7 +209,7 @@ test "a press on a tile is forgotten if another puzzle is opened before it moves
 
 test "uneven tiles can be dragged to their beats and heights on a longer board" {
   tab = open_tab("/")
-  load_board(tab, 6, "3-3-1-2-1-1")
+  load_board(tab, "herb-garden", "3-3-1-2-1-1")
 
   // Each of these is the middle of a tile, in a waltz of 24 beats.
   for (color, beat, pitch) in [
@@ -221,7 +221,8 @@ test "uneven tiles can be dragged to their beats and heights on a longer board" 
     wait(1s)
   }
 
-  expect saved_layout(tab, 6) == "3ad-3tk-1kj-2pj-1hk-1dh" and tab.is_visible("That’s a tune!")
+  expect saved_layout(tab, "herb-garden") == "3ad-3tk-1kj-2pj-1hk-1dh"
+    and tab.is_visible("That’s a tune!")
 }
 
 test "a press that slips along a laid tile's outline selects the tile, and leaves it on the board" {
@@ -260,9 +261,9 @@ test "however a press on a tile slips, selecting doesn't change the board" {
   // Changing places has left the violet tile on a beat that it wouldn't snap to.
   tab = open_tab("/")
   tab.resize(width, height)
-  load_board(tab, 2, "1cd-2-2gd-3")
+  load_board(tab, "late-riser", "1cd-2-2gd-3")
   tab.click("Later")
-  expect saved_layout(tab, 2) == "1ed-2-2cd-3"
+  expect saved_layout(tab, "late-riser") == "1ed-2-2cd-3"
   tab.reload()
 
   // Each press is just inside an edge, and slips over it. A waiting tile is selected beforehand,
@@ -274,7 +275,7 @@ test "however a press on a tile slips, selecting doesn't change the board" {
     for slip in [3.0, 6.0] {
       tab.press_in("Lime tile", "enter")
       stroke(tab, device, (pressed, x, y), (pressed, x + across * slip, y + down * slip))
-      expect saved_layout(tab, 2) == "1ed-2-2cd-3" and tab.is_disabled("Undo")
+      expect saved_layout(tab, "late-riser") == "1ed-2-2cd-3" and tab.is_disabled("Undo")
     }
   }
 }

@@ -1,6 +1,5 @@
 import json
 import test_tabs { BrowserTab, css, open_blank_tab, wait }
-import ./model { modeled }
 import ./puzzle/notebook { Notebook }
 import ./sound/score { Tone }
 import ./sound/speaker { Speaker }
@@ -86,26 +85,22 @@ pub fn open_puzzle(tab: BrowserTab, name: Str) {
   tab.click(css(".puzzle-card strong", text: name))
 }
 
-// Opens a puzzle with its tiles in a layout, as if they had been left that way on an earlier visit.
-pub fn load_board(tab: BrowserTab, index: Int, tiles: Str) {
-  load_board_of(tab, modeled[index].id, tiles)
-}
+pub const save_key = "turn-the-tune-over"
 
-pub fn load_board_of(tab: BrowserTab, id: Str, tiles: Str) {
+// Opens a puzzle with its tiles in a layout, as if they had been left that way on an earlier visit.
+pub fn load_board(tab: BrowserTab, id: Str, tiles: Str) {
   saved = `{"last_played":"ID","entries":{"ID":{"working":"TILES","tunes":[]}}}`
-  tab.store(:unsent, "turn-the-tune-over", saved.replace("ID", id).replace("TILES", tiles))
+  tab.store(:unsent, save_key, saved.replace("ID", id).replace("TILES", tiles))
   tab.reload()
 }
 
 pub fn load_notes(tab: BrowserTab, notes: Notebook) {
-  tab.store(:unsent, "turn-the-tune-over", json.encode(notes))
+  tab.store(:unsent, save_key, json.encode(notes))
   tab.reload()
 }
 
-pub fn saved_layout(tab: BrowserTab, index: Int) -> Text { saved_layout_of(tab, modeled[index].id) }
-
-pub fn saved_layout_of(tab: BrowserTab, id: Str) -> Text {
-  saved = json.try_decode<Notebook>(tab.stored(:unsent, "turn-the-tune-over") else "")
+pub fn saved_layout(tab: BrowserTab, id: Str) -> Text {
+  saved = json.try_decode<Notebook>(tab.stored(:unsent, save_key) else "")
   saved?.entries.get(id)?.working else panic("that puzzle has no saved board")
 }
 

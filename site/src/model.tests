@@ -39,8 +39,14 @@ pub const modeled: List<Puzzle> = puzzles + ["easy-2", "medium-1", "hard-37"].ma
   catalog.at(catalog.find(id) else panic("there's no such puzzle"))
 })
 
-pub fn terms_of(index: Int) -> Terms {
-  (name, bar, join, ends_at_home, home, is_minor, tempo) = written_terms[index]
+fn row_of(id: Str) -> Int {
+  modeled.find_where(written => written.id == id) else panic("that puzzle isn't modeled")
+}
+
+pub fn puzzle_of(id: Str) -> Puzzle { modeled[row_of(id)] }
+
+pub fn terms_of(id: Str) -> Terms {
+  (name, bar, join, ends_at_home, home, is_minor, tempo) = written_terms[row_of(id)]
   Terms { name, bar, join, ends_at_home, home, is_minor, tempo }
 }
 
@@ -67,8 +73,8 @@ pub fn flipped_notes(phrase: Str, digit: u8) -> List<(Int, Int)> {
 }
 
 // Reads a layout, as it's found in a save or a link.
-pub fn read_tune(index: Int, layout: Str) -> Tune {
-  written = modeled[index]
+pub fn read_tune(id: Str, layout: Str) -> Tune {
+  written = puzzle_of(id)
   var cells = List<Cell?>.filled(written.phrases.join("").size, none)
   for tile, part in layout.split('-').list() {
     [digit, beat, floor] = part.bytes else continue
@@ -83,7 +89,7 @@ pub fn read_tune(index: Int, layout: Str) -> Tune {
     }
   }
 
-  Tune { terms: terms_of(index), bass: written.bass.replace(" ", "").bytes.map(pitch_of), cells }
+  Tune { terms: terms_of(id), bass: written.bass.replace(" ", "").bytes.map(pitch_of), cells }
 }
 
 // The tune after Upside down on a laid tile, or none if that would take a note out of the sky.

@@ -1,8 +1,8 @@
 // The notices about hints and turns.
 import test_tabs { BrowserTab, css, open_tab, wait }
 import ./helpers {
-  Device, QuietSpeaker, load_board_of, scroll_page, choose_easy, click_all, first_visit, let_go,
-  middle_of, move_to, open_number, press_at, saved_layout, saved_layout_of, scrolled, tap_at,
+  Device, QuietSpeaker, choose_easy, click_all, first_visit, let_go, load_board, middle_of, move_to,
+  open_number, press_at, saved_layout, scroll_page, scrolled, tap_at,
 }
 import ./sound/speaker { Speaker }
 
@@ -22,10 +22,10 @@ fn tap_all(tab: BrowserTab, labels: [Str]) {
 test "on a narrow phone, Higher can be tapped while a notice says to slide the tile higher" {
   tab = first_visit(:finger, 360, 700)
   tap_all(tab, ["Lower", "Lower", "Lower", "Upside down"])
-  expect saved_layout(tab, 0) == "1eb-2-0af-1"
+  expect saved_layout(tab, "first-light") == "1eb-2-0af-1"
   expect showing(tab) == ["The Amber tile has no room to turn. Slide it higher first."]
   tap_all(tab, ["Higher"])
-  expect saved_layout(tab, 0) == "1ec-2-0af-1"
+  expect saved_layout(tab, "first-light") == "1ec-2-0af-1"
 }
 
 test "a notice goes when another puzzle opens" {
@@ -42,13 +42,13 @@ test "on a narrow phone, the next tile can be dragged from the tray while a hint
   choose_easy(tab)
   wait(1s)
   tap_all(tab, ["Hint"])
-  expect saved_layout_of(tab, "easy-1") == "0ae-0-0-0"
+  expect saved_layout(tab, "easy-1") == "0ae-0-0-0"
   expect showing(tab) == ["The Amber tile fits like this at bar 1, beat 1."]
   (x, y) = middle_of(tab, "Teal tile")
   press_at(tab, :finger, (x, y))
   move_to(tab, :finger, (x, middle_of(tab, css("#sky")).1))
   let_go(tab, :finger)
-  expect saved_layout_of(tab, "easy-1") == "0ae-0ee-0-0" and scrolled(tab) == 0.0
+  expect saved_layout(tab, "easy-1") == "0ae-0ee-0-0" and scrolled(tab) == 0.0
 }
 
 test "three quick hints leave only the newest notice" {
@@ -76,7 +76,7 @@ test "whatever a notice says, it's alone and in sight, and covers nothing that's
     ("the-notebook", "0-0-0-1ac-0-0-0", "Lime tile"),
   )
   tab = first_visit(device, width, height)
-  load_board_of(tab, id, tiles)
+  load_board(tab, id, tiles)
   tab.press_in(name, "enter")
   for (key, said) in [
     ("u", "no room"), ("u", "no room"), ("h", "fits"), ("h", "fits"), ("h", "fits"),

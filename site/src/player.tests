@@ -77,7 +77,7 @@ test "a laid tile is heard as it's been turned, and so is the tune that this mak
   wait(whole_tune)
   expect notes(:lead) == [69, 67, 66, 64]
 
-  load_board(tab, 0, "0ee-0md-0af-0id")
+  load_board(tab, "first-light", "0ee-0md-0af-0id")
   tab.click("Teal tile")
   tab.press("u")
   tab.click("Stop")
@@ -105,13 +105,13 @@ test "a complaint plays the beats around it" {
 }
 
 test "a complaint about a long note plays that note, though it began some beats before" {
-  (index, tiles, heading, lead) = each(
-    (3, "0ef-0-0-0ak", "A leap at bar 2, beat 1", [77, 70, 70].list()),
-    (5, "0ae-0-0-0-0", "A clash at bar 2, beat 1", [71].list()),
-    (8, "0-0oe-0-0-0", "A loose end at bar 6, beat 3", [71].list()),
+  (id, tiles, heading, lead) = each(
+    ("night-sky", "0ef-0-0-0ak", "A leap at bar 2, beat 1", [77, 70, 70].list()),
+    ("moonlit-water", "0ae-0-0-0-0", "A clash at bar 2, beat 1", [71].list()),
+    ("please-stand", "0-0oe-0-0-0", "A loose end at bar 6, beat 3", [71].list()),
   )
   tab = open_tab("/")
-  load_board(tab, index, tiles)
+  load_board(tab, id, tiles)
   tab.click(css(".complaint strong", text: heading))
   wait(5s)
   expect notes(:lead) == lead
@@ -196,10 +196,11 @@ fn listen_to(tune: Tune) { wait(15s * (2 * tune.cells.size - 1) / tune.terms.tem
 test "each puzzle plays what's on the board in its own key and tempo, over its own bass line" {
   set_time_limit(120s)
   index = each(0..modeled.size)
+  id = modeled[index].id
   tiles = layout.of(boards.jumbled(modeled[index], u64(index), gaps: 1))
-  tune = model.read_tune(index, tiles)
+  tune = model.read_tune(id, tiles)
   tab = open_tab("/")
-  load_board(tab, index, tiles)
+  load_board(tab, id, tiles)
   tab.click("Play")
   listen_to(tune)
   expect part(tune, :lead) == tune.notes()
@@ -215,11 +216,11 @@ test "each puzzle plays what's on the board in its own key and tempo, over its o
 
 test "each puzzle's band plays the chords of its own key" {
   set_time_limit(120s)
-  index = each(0..puzzles.size)
-  tiles = layout.of(puzzles[index].original_board())
-  tune = model.read_tune(index, tiles)
+  played = puzzles[each(0..puzzles.size)]
+  (id, tiles) = (played.id, layout.of(played.original_board()))
+  tune = model.read_tune(id, tiles)
   tab = open_tab("/")
-  load_board(tab, index, tiles)
+  load_board(tab, id, tiles)
   tab.click("Play")
   listen_to(tune)
   expect part(tune, :lead) == tune.notes()
@@ -234,7 +235,7 @@ test "each puzzle's band plays the chords of its own key" {
 
 test "Scarborough Fair is heard in D minor" {
   tab = open_tab("/")
-  load_board(tab, 6, layout.of(puzzles[6].original_board()))
+  load_board(tab, "herb-garden", layout.of(model.puzzle_of("herb-garden").original_board()))
   tab.click("Play")
   wait(10s)
   expect notes(:lead) == [74, 74, 72, 69, 69, 67, 65, 64, 60, 62, 69, 67, 65, 64, 62, 60, 62]
@@ -242,7 +243,7 @@ test "Scarborough Fair is heard in D minor" {
 
 test "the count and the bass note that are lit keep time in a waltz" {
   tab = open_tab("/")
-  load_board(tab, 8, "0-0-0-0-0")
+  load_board(tab, "please-stand", "0-0-0-0-0")
   tab.click("Play")
 
   // A beat lasts 600 ms, so this is the second beat of the third bar.

@@ -1,7 +1,7 @@
 // What the page makes of a save that has been damaged.
 import json
 import test_tabs { BrowserTab, TabStorageArea, css, open_tab }
-import ./helpers { QuietSpeaker, open_list, open_puzzle, tallies, untouched }
+import ./helpers { QuietSpeaker, open_list, open_puzzle, save_key, tallies, untouched }
 import ./puzzle/helpers as boards
 import ./puzzle/layout
 import ./puzzle/notebook { Notebook }
@@ -10,7 +10,6 @@ import ./trails/atlas
 
 with test_tabs, Speaker = QuietSpeaker {}
 
-const key = "turn-the-tune-over"
 const warning = "Some of your saved progress couldn't be read."
 
 // A save in `:local` is an older one, which is carried over.
@@ -18,7 +17,7 @@ const areas = [TabStorageArea.unsent, TabStorageArea.local]
 
 fn open_with(area: TabStorageArea, save: Str?, address: Str = "/") -> BrowserTab {
   tab = open_tab("/")
-  tab.store(area, key, save)
+  tab.store(area, save_key, save)
   tab.visit(address)
   tab
 }
@@ -143,7 +142,7 @@ test "whichever parts of a save are damaged, all the others are kept, and the pl
 
   // Opening a puzzle saves.
   open_puzzle(tab, "Pony Ride")
-  _ = json.decode_strict<Notebook>(tab.stored(:unsent, key) else "")
+  _ = json.decode_strict<Notebook>(tab.stored(:unsent, save_key) else "")
   tab.reload()
   expect not tab.is_visible(warning)
   for played in Played.all {
@@ -174,7 +173,7 @@ test "damage that's done while the page is open is reported, each time" {
   tab = open_with(:unsent, damaged_save([]))
   for name in ["First Light", "Night Sky"] {
     expect not tab.is_visible(warning)
-    tab.store(:unsent, key, damaged_save([(:entry(:night_sky), :number)]))
+    tab.store(:unsent, save_key, damaged_save([(:entry(:night_sky), :number)]))
     expect tab.is_visible(warning)
     tab.click("Dismiss")
     open_puzzle(tab, name)
@@ -183,12 +182,12 @@ test "damage that's done while the page is open is reported, each time" {
 
 test "an older save stands in for one that isn't JSON, and its own damage matters only if it does" {
   tab = open_tab("/")
-  tab.store(:local, key, damaged_save([]))
-  tab.store(:unsent, key, "not JSON")
+  tab.store(:local, save_key, damaged_save([]))
+  tab.store(:unsent, save_key, "not JSON")
   tab.reload()
   expect tab.count(css(".tune")) == 2 and tab.is_visible(warning)
-  tab.store(:unsent, key, damaged_save([]))
-  tab.store(:local, key, each(Text("not JSON"), damaged_save([(:entries, :number)])))
+  tab.store(:unsent, save_key, damaged_save([]))
+  tab.store(:local, save_key, each(Text("not JSON"), damaged_save([(:entries, :number)])))
   tab.reload()
   expect tab.count(css(".tune")) == 2 and not tab.is_visible(warning)
 }

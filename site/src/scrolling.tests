@@ -3,7 +3,7 @@ import random
 import test_tabs { BoundingBox, BrowserTab, css, wait }
 import ./commands { Command }
 import ./helpers {
-  Device, QuietSpeaker, finish_by_hints, first_visit, let_go, load_board_of, middle_of, move_to,
+  Device, QuietSpeaker, finish_by_hints, first_visit, let_go, load_board, middle_of, move_to,
   press_at, saved_layout, scroll_page, scroll_to_foot, scrolled, tap_at,
 }
 import ./sound/speaker { Speaker }
@@ -29,7 +29,7 @@ test "at the foot of the page, a tile that's dragged up one step lands one step 
   }
 
   let_go(tab, device)
-  expect saved_layout(tab, 0) == "1ef-2-0af-1" and tab.bounding_box(css("#sky")) == sky
+  expect saved_layout(tab, "first-light") == "1ef-2-0af-1" and tab.bounding_box(css("#sky")) == sky
 }
 
 test "at the foot of the page, two taps on the same point both press Backward" {
@@ -38,7 +38,7 @@ test "at the foot of the page, two taps on the same point both press Backward" {
   backward = middle_of(tab, "Backward")
   for tiles in ["0ee-2-0af-1", "1ee-2-0af-1"] {
     tap_at(tab, backward)
-    expect saved_layout(tab, 0) == tiles
+    expect saved_layout(tab, "first-light") == tiles
   }
 }
 
@@ -59,7 +59,7 @@ test "however far the page is scrolled, no command moves the sky or a button" {
   )
   (id, tiles) = each(("first-light", "1ee-2-0af-1"), ("hard-37", "1ab-0gg-0qa-0ug-1la"))
   tab = first_visit(device, width, height)
-  load_board_of(tab, id, tiles)
+  load_board(tab, id, tiles)
 
   // Each command is given once, hints then finish the tune, and it's broken up again.
   var rng = random.new(u64(width))

@@ -85,9 +85,9 @@ test "the saved sound has the tune standing out above the band, and doesn't dist
 test "a waltz of flipped tiles is saved as it was made, in its own minor key and tempo, both times round" {
   set_time_limit(120s)
   tiles = "3ad-3tk-1kj-2pj-1hk-1dh"
-  tune = model.read_tune(6, tiles)
+  tune = model.read_tune("herb-garden", tiles)
   tab = open_tab("/")
-  load_board(tab, 6, tiles)
+  load_board(tab, "herb-garden", tiles)
   tab.click("Save sound")
   expect becomes_true(60s, () => tab.downloads().size == 1)
   expect tab.downloads()[0].name == "herb-garden.wav"
@@ -137,7 +137,7 @@ test "a link that has already been sent still holds the same tune" {
     })
 
     expect found == :twelve(index) and heard.join("") == written
-    expect model.read_tune(index, tiles).is_finished()
+    expect model.read_tune(id, tiles).is_finished()
   }
 }
 
@@ -147,7 +147,7 @@ test "a link to a later puzzle opens that puzzle, and is copied back the same" {
   expect tab.has_text(css("dialog"), "“The Notebook”") and tab.count(css(".postcard path")) == 7
   tab.click("Make my own")
   expect tab.is_visible("Puzzle 10 of 12") and tab.count(css(".laid")) == 0
-  load_board(tab, 9, tiles)
+  load_board(tab, id, tiles)
   tab.click("Copy link")
   expect (tab.copied() else "").ends_with("/?puzzle={id}&tiles={tiles}")
 }

@@ -1,8 +1,6 @@
 // Plays the trails in the page.
 import test_tabs { becomes_true, css, open_tab }
-import ./helpers {
-  QuietSpeaker, finish_by_hints, load_board_of, load_notes, open_number, tallies, untouched,
-}
+import ./helpers { QuietSpeaker, finish_by_hints, load_board, load_notes, tallies, untouched }
 import ./puzzle/catalog { puzzles }
 import ./puzzle/helpers as boards
 import ./puzzle/layout
@@ -41,7 +39,7 @@ test "once the twelve are all solved, Next puzzle leads to the Easy trail" {
 test "a trail's link offers a friend the tune, and earns them nothing" {
   tiles = layout.of(boards.at_par(atlas.puzzle_at(:hard, 37)))
   tab = open_tab("/")
-  load_board_of(tab, "hard-37", tiles)
+  load_board(tab, "hard-37", tiles)
   tab.click("Copy link")
   expect (tab.copied() else "").ends_with("/?puzzle=hard-37&tiles={tiles}")
 
@@ -61,7 +59,7 @@ test "a trail's link offers a friend the tune, and earns them nothing" {
 test "a trail's tune is saved as a sound file, at its own tempo" {
   set_time_limit(120s)
   tab = open_tab("/")
-  load_board_of(tab, "hard-37", layout.of(boards.at_par(atlas.puzzle_at(:hard, 37))))
+  load_board(tab, "hard-37", layout.of(boards.at_par(atlas.puzzle_at(:hard, 37))))
   tab.click("Save sound")
   expect becomes_true(60s, () => tab.downloads().size == 1)
   expect tab.downloads()[0].name == "hard-37.wav"
@@ -72,8 +70,8 @@ test "a trail's tune is saved as a sound file, at its own tempo" {
 
 test "two tabs that play a trail by turns pool their progress, and neither loses the other's star" {
   (tab, other) = (open_tab("/"), open_tab("/"))
-  load_board_of(tab, "easy-12", "0ab-0oh-0ec-1if")
-  load_board_of(other, "easy-12", "0ab-0oh-3kg-1ec")
+  load_board(tab, "easy-12", "0ab-0oh-0ec-1if")
+  load_board(other, "easy-12", "0ab-0oh-3kg-1ec")
   for each_tab in each([tab, other], [other, tab]) { each_tab.click("Lower") }
   for each_tab in [tab, other] {
     expect each_tab.count(css(".tune")) == 1 and each_tab.is_visible("Tune 1, at par")

@@ -19,8 +19,8 @@ test "joins are of two steps until the last four puzzles, and tunes end at home 
 }
 
 test "the model also accepts the tune that each puzzle was cut from" {
-  index = each(0..puzzles.size)
-  expect model.read_tune(index, layout.of(puzzles[index].original_board())).is_finished()
+  tried = puzzles[each(0..puzzles.size)]
+  expect model.read_tune(tried.id, layout.of(tried.original_board())).is_finished()
 }
 
 test "each phrase is dealt once, out of order, and no puzzle opens solved" {

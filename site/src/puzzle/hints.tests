@@ -52,7 +52,7 @@ test "in every puzzle, one hint finishes a tune that's one tile short" {
   played = puzzles[index]
   var known = jumbled(played, u64(index))
   follow_hints(played.rulebook(), edit known)
-  expect model.read_tune(index, layout.of(known)).is_finished()
+  expect model.read_tune(played.id, layout.of(known)).is_finished()
 
   // One tile is spoiled, so one hint has to be enough, wherever it is.
   for spoiled in 0..known.pieces.size {
@@ -61,7 +61,7 @@ test "in every puzzle, one hint finishes a tune that's one tile short" {
     arranged.take_back(spoiled)
     hint = next(played.rulebook(), arranged) else panic("there's a gap to fill")
     hint.apply(edit arranged)
-    expect hint.index == spoiled and model.read_tune(index, layout.of(arranged)).is_finished()
+    expect hint.index == spoiled and model.read_tune(played.id, layout.of(arranged)).is_finished()
   }
 }
 

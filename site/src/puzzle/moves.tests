@@ -119,21 +119,21 @@ test "a tile in the tray turns over however tall it is, and stays there" {
 }
 
 test "every tile turns as the model's does, in every pose and at every height" {
-  puzzle = each(0..modeled.size)
-  var board = jumbled(modeled[puzzle], 1)
+  played = modeled[each(0..modeled.size)]
+  var board = jumbled(played, 1)
   for index in 0..board.pieces.size {
     for pose in every_pose {
       board.set_pose(index, pose)
       var obstacles = List<Obstacle?>()
       for floor in -3..=8 - board.pieces[index].tile.height {
         board.lay(index, Spot { ..spot_of(board, index), floor })
-        before = model.read_tune(puzzle, layout.of(board))
+        before = model.read_tune(played.id, layout.of(board))
         obstacles.push(obstacle_to_turning(board.pieces[index]))
         expect (obstacles.last() == some(none)) == (before.turned(index) is not none)
 
         var turned = copy board
         turn_over(edit turned, index)
-        expect model.read_tune(puzzle, layout.of(turned)) == (before.turned(index) else before)
+        expect model.read_tune(played.id, layout.of(turned)) == (before.turned(index) else before)
         turn_over(edit turned, index)
         expect turned == board
       }

@@ -1,5 +1,7 @@
 import test_tabs { css, open_tab }
-import ../helpers { click_all, drawn_at, finish_first_puzzle, load_board_of, saved_layout, teal }
+import ../helpers {
+  click_all, drawn_at, finish_first_puzzle, load_board, save_key, saved_layout, teal,
+}
 
 with test_tabs
 
@@ -55,18 +57,18 @@ test "a long collection is listed in full, and each button brings back its own t
   ]
   tab = open_tab("/")
   saved = `{"entries":{"first-light":{"tunes":["TUNES"]}}}`
-  tab.store(:unsent, "turn-the-tune-over", saved.replace("TUNES", made.join(`","`)))
+  tab.store(:unsent, save_key, saved.replace("TUNES", made.join(`","`)))
   tab.reload()
   expect tab.is_visible("You’ve made 9 tunes from these tiles") and tab.count(css(".tune")) == 9
   for i, tiles in made {
     tab.click("Tune {i + 1}")
-    expect saved_layout(tab, 0) == tiles
+    expect saved_layout(tab, "first-light") == tiles
   }
 }
 
 test "a tune over par is celebrated and collected, and the same notes at par then earn the star" {
   tab = open_tab("/")
-  load_board_of(tab, "easy-12", "0ab-0oh-3kg-1ec")
+  load_board(tab, "easy-12", "0ab-0oh-3kg-1ec")
   tab.click("Lower")
   expect tab.is_visible("That’s a tune!") and tab.count(css(".dawn")) == 1
   expect tab.count(css(".complaint")) == 0 and not tab.has_text(css("main"), "original")

@@ -17,7 +17,7 @@ test "each puzzle is listed under the rules that it's judged by" {
   ]
   for chapter in 0..3 {
     expect tab.texts(css(".picker section:nth-of-type({chapter + 1}) .puzzle-card strong"))
-      == List.filled_by(4, i => model.terms_of(4 * chapter + i).name)
+      == List.filled_by(4, i => model.terms_of(model.modeled[4 * chapter + i].id).name)
   }
 }
 

@@ -140,14 +140,15 @@ fn expect_board(tab: BrowserTab, tune: Tune) {
 test "each puzzle states its rules, and shows every complaint about a jumble of its tiles" {
   set_time_limit(120s)
   index = each(0..modeled.size)
+  id = modeled[index].id
   tab = open_tab("/")
   for seed in 0..3 {
     tiles = layout.of(boards.jumbled(modeled[index], u64(3 * index + seed), gaps: seed))
-    load_board(tab, index, tiles)
-    expect_board(tab, model.read_tune(index, tiles))
+    load_board(tab, id, tiles)
+    expect_board(tab, model.read_tune(id, tiles))
   }
 
-  tune = model.read_tune(index, saved_layout(tab, index))
+  tune = model.read_tune(id, saved_layout(tab, id))
   expect tab.texts(css("h2")) == [tune.terms.name]
   expect_rules(tab, tune)
   expect_bars(tab, tune)
@@ -155,15 +156,17 @@ test "each puzzle states its rules, and shows every complaint about a jumble of 
 
 test "the page keeps up with each move, and with the hints that then finish the tune" {
   set_time_limit(120s)
-  index = each(4, 5, 8, 14)  // These have bars of two, four and three, and the last is Hard 37.
+
+  // The first three have bars of two, four and three.
+  id = each("pony-ride", "moonlit-water", "please-stand", "hard-37")
   tab = open_tab("/")
-  load_board(tab, index, layout.of(boards.jumbled(modeled[index], 1)))
+  load_board(tab, id, layout.of(boards.jumbled(model.puzzle_of(id), 1)))
   tab.click("Mute")
   for key in [
     "b", "u", "up", "right", "left", "backspace", "l", "control+z", "h", "h", "h", "h", "h",
   ] {
     tab.press(key)
-    expect_board(tab, model.read_tune(index, saved_layout(tab, index)))
+    expect_board(tab, model.read_tune(id, saved_layout(tab, id)))
   }
 
   expect tab.is_visible("That’s a tune!")

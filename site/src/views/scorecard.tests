@@ -1,6 +1,6 @@
 import test_tabs { BrowserTab, css, open_tab }
 import ../helpers {
-  QuietSpeaker, click_all, finish_by_hints, load_board_of, open_number, open_puzzle, tallies,
+  QuietSpeaker, click_all, finish_by_hints, load_board, open_number, open_puzzle, tallies,
   untouched,
 }
 import ../sound/speaker { Speaker }
@@ -52,7 +52,7 @@ test "a tile that's the same backward isn't flipped by Backward" {
 
 test "Start over is one step, however many tiles it puts back" {
   tab = open_tab("/")
-  load_board_of(tab, "easy-12", "0aa-0oh-3kg-1ec")
+  load_board(tab, "easy-12", "0aa-0oh-3kg-1ec")
   tab.press("s")
   expect counted(tab) == "Flipped 0, par 1" and tab.is_visible("16 beats to fill")
   tab.click("Undo")
@@ -62,7 +62,7 @@ test "Start over is one step, however many tiles it puts back" {
 
 test "a puzzle is solved over par and then starred, and Start over and a reload lose neither" {
   tab = open_tab("/")
-  load_board_of(tab, "easy-12", "0ab-0ec-2gb-1kc")
+  load_board(tab, "easy-12", "0ab-0ec-2gb-1kc")
   tab.click("Lower")
   expect tab.is_visible("That’s a tune!") and counted(tab) == "Flipped 2, par 1"
   expect tab.count(css(".complaint")) == 0 and not tab.is_visible("Hear the original")
@@ -83,7 +83,7 @@ test "a puzzle is solved over par and then starred, and Start over and a reload 
 
 test "a hint that finishes the tune at par earns the star" {
   tab = open_tab("/")
-  load_board_of(tab, "easy-12", "0aa-0-0ec-1if")
+  load_board(tab, "easy-12", "0aa-0-0ec-1if")
   finish_by_hints(tab)
   expect counted(tab) == "Flipped 1, par 1" and tab.is_visible("Tune 1, at par")
 }

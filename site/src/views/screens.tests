@@ -1,8 +1,8 @@
 // What can be seen on a desk's screen, and on a phone's held either way.
 import test_tabs { BoundingBox, BrowserTab, css, open_blank_tab, open_tab, wait }
 import ../helpers {
-  Device, choose_easy, first_visit, load_board, load_board_of, middle_of, open_number,
-  saved_layout_of, stroke, tap_at,
+  Device, choose_easy, first_visit, load_board, middle_of, open_number, saved_layout, stroke,
+  tap_at,
 }
 import ../model { modeled }
 import ../puzzle/helpers as boards
@@ -19,17 +19,17 @@ table Screen | width: Int | height: Int {
 }
 
 // The Notebook, which has the most beats and the most tiles, with nine things to mend.
-const notebook = 9
+const notebook = "the-notebook"
 const nine_faults = "2uf-1og-1de-0ra-1je-1lf-0ae"
 
 fn Screen.box(self) -> BoundingBox {
   BoundingBox { x: 0.0, y: 0.0, width: F64(@width), height: F64(@height) }
 }
 
-fn open_on(screen: Screen, index: Int, tiles: Str) -> BrowserTab {
+fn open_on(screen: Screen, id: Str, tiles: Str) -> BrowserTab {
   tab = open_tab("/")
   tab.resize(screen.width, screen.height)
-  load_board(tab, index, tiles)
+  load_board(tab, id, tiles)
 
   // Marks take a moment to grow.
   wait(400ms)
@@ -55,8 +55,12 @@ test "all nine complaints are laid out in full" {
 test "scrolling shows each complaint whole, and a sign says so while there are more below" {
   set_time_limit(120s)
   screen = each(Screen.all)
-  (index, tiles) = each((notebook, nine_faults), (4, "1mg-1ah-3ib-1gg-1cg"), (0, "1ee-2-0af-1"))
-  tab = open_on(screen, index, tiles)
+  (id, tiles) = each(
+    (notebook, nine_faults),
+    ("pony-ride", "1mg-1ah-3ib-1gg-1cg"),
+    ("first-light", "1ee-2-0af-1"),
+  )
+  tab = open_on(screen, id, tiles)
   var was_read = List.filled(tab.count(css(".complaint")), false)
   for _ in 0..12 {
     complaints = tab.bounding_boxes(css(".complaint"))
@@ -142,9 +146,9 @@ test "every puzzle fits a phone that's held either way, as it opens and when it'
   tab.visit("/")
   screen = each(Screen.upright, Screen.sideways)
   tab.resize(screen.width, screen.height)
-  for index, played in modeled {
+  for played in modeled {
     for laid in [played.opening_board(), boards.jumbled(played, 0)] {
-      load_board(tab, index, layout.of(laid))
+      load_board(tab, played.id, layout.of(laid))
       expect_all_in_sight(tab, screen, played.deal.size)
       expect screen == :upright or is_within(tab.bounding_box(css(".summary")), screen.box())
       expect not tab.overflows_horizontally(css("html, .tools button, .board-tools"))
@@ -153,7 +157,7 @@ test "every puzzle fits a phone that's held either way, as it opens and when it'
 }
 
 test "on a sideways phone, a tile is dragged down to the tray and up again" {
-  tab = open_on(:sideways, 0, "1ee-2-0af-1")
+  tab = open_on(:sideways, "first-light", "1ee-2-0af-1")
   stroke(tab, :finger, ("Amber tile at bar 2, beat 1", 9.0, 9.0), ("Amber tile", 9.0, 9.0))
   expect tab.is_visible("12 beats to fill")
   sky = tab.bounding_box(css("#sky"))
@@ -163,8 +167,8 @@ test "on a sideways phone, a tile is dragged down to the tray and up again" {
 
 // Each complaint has a mark with its rule's number, on its beat. No mark touches another, or covers
 // any of the tune but the note at fault.
-fn expect_clear_marks(tab: BrowserTab, index: Int, tiles: Str) {
-  tune = model.read_tune(index, tiles)
+fn expect_clear_marks(tab: BrowserTab, id: Str, tiles: Str) {
+  tune = model.read_tune(id, tiles)
   faults = tune.faults()
   expect tab.texts(css(".mark")) == faults.map(fault => "{fault.rule}")
   if faults.is_empty() { return }
@@ -204,9 +208,9 @@ test "in every puzzle and on each screen, no mark touches another or covers a no
   for index, played in modeled {
     for seed in 0..3 {
       tiles = layout.of(boards.jumbled(played, u64(3 * index + seed)))
-      load_board(tab, index, tiles)
+      load_board(tab, played.id, tiles)
       wait(400ms)
-      expect_clear_marks(tab, index, tiles)
+      expect_clear_marks(tab, played.id, tiles)
     }
   }
 }
@@ -245,7 +249,7 @@ test "each trail's most crowded puzzle fits every screen, with its count of flip
   }) else panic("a trail has puzzles")
 
   for laid in [crowded.opening_board(), boards.jumbled(crowded, 0)] {
-    load_board_of(tab, crowded.id, layout.of(laid))
+    load_board(tab, crowded.id, layout.of(laid))
     for screen in Screen.all {
       tab.resize(screen.width, screen.height)
       expect_all_in_sight(tab, screen, crowded.deal.size)
@@ -271,7 +275,7 @@ test "on a small phone that's held sideways, a trail has Undo, Redo and the rest
   ] {
     wait(1s)
     tap_at(tab, middle_of(tab, label))
-    expect saved_layout_of(tab, "easy-1") == tiles
+    expect saved_layout(tab, "easy-1") == tiles
   }
 
   window = BoundingBox { x: 0.0, y: 0.0, width: F64(width), height: F64(height) }
@@ -285,7 +289,7 @@ test "on a small phone that's held sideways, a trail has Undo, Redo and the rest
 test "at every width from 360 up, each button is whole, big enough, and clear of the others" {
   set_time_limit(120s)
   tab = first_visit(each(Device.all), 360, 700)
-  load_board_of(tab, each("falling-blocks", "easy-1", "medium-999"), "")
+  load_board(tab, each("falling-blocks", "easy-1", "medium-999"), "")
 
   // The layout changes at a height of 512, and at widths of 560, 768 and 960.
   for height in [320, 512] {
@@ -303,7 +307,7 @@ test "at every width from 360 up, each button is whole, big enough, and clear of
 }
 
 test "the help and the list of puzzles each fit a desk's screen" {
-  tab = open_on(:desk, 0, "1ee-2-0af-1")
+  tab = open_on(:desk, "first-light", "1ee-2-0af-1")
   tab.click(each("How to play", "Puzzle 1 of 12"))
   wait(1s)
   frame = tab.bounding_box(css("dialog"))
@@ -312,7 +316,7 @@ test "the help and the list of puzzles each fit a desk's screen" {
 
 test "on each screen, the refusal of a number is in sight" {
   screen = each(Screen.all)
-  tab = open_on(screen, 0, "1ee-2-0af-1")
+  tab = open_on(screen, "first-light", "1ee-2-0af-1")
   open_number(tab, "Hard", "0")
   wait(1s)
   expect is_within(tab.bounding_box(css(".trail p")), tab.bounding_box(css("dialog")))

@@ -88,7 +88,7 @@ test "a waltz that ends away from home is told so, at its last beat" {
 test "a board that's wrong everywhere has every complaint named, and the last can be scrolled to" {
   // This is Pony Ride as bagg DCbb fCDb ffgg AAAA BcdB fgab agff, above a bass of c A c A c f G c.
   tab = open_tab("/")
-  load_board(tab, 4, "1mg-1ah-3ib-1gg-1cg")
+  load_board(tab, "pony-ride", "1mg-1ah-3ib-1gg-1cg")
   expect summary(tab) == "13 things to mend"
   expect tab.texts(css(".complaint strong")) == [
     "A clash at bar 1, beat 1", "A leap at bar 2, beat 1", "A clash at bar 2, beat 1",

@@ -1,28 +1,22 @@
 import test_tabs { BrowserTab, css, open_blank_tab, open_tab, wait }
-import ./commands { Command }
 import ./helpers {
-  Device, amber, click_all, crest, drawn_at, finish_first_puzzle, lime, load_board, open_puzzle,
-  saved_layout, stroke, teal, violet,
+  Aim, Device, amber, click_all, crest, drawn_at, every_key, finish_first_puzzle, first_visit,
+  let_go, lime, load_board, middle_of, move_to, open_puzzle, press_at, saved_layout, stroke, teal,
+  violet,
 }
 
 with test_tabs
 
-// A point in the first puzzle's sky, in pixels from its corner.
-fn in_sky(tab: BrowserTab, beat: F64, pitch: F64) -> (F64, F64) {
+// A point in the first puzzle's sky.
+fn in_sky(tab: BrowserTab, beat: F64, pitch: F64) -> Aim {
   sky = tab.bounding_box(css("#sky"))
-  (beat / 16.0 * sky.width, (8.5 - pitch) / 12.0 * sky.height)
-}
-
-fn point_at_sky(tab: BrowserTab, beat: F64, pitch: F64) {
-  (x, y) = in_sky(tab, beat, pitch)
-  tab.point_at(css("#sky"), x, y)
+  :on(css("#sky"), beat / 16.0 * sky.width, (8.5 - pitch) / 12.0 * sky.height)
 }
 
 // Takes a tile by its middle, and holds that over a point in the sky.
 fn carry(tab: BrowserTab, label: Str, beat: F64, pitch: F64) {
-  tab.hover(label)
-  tab.pointer_down()
-  point_at_sky(tab, beat, pitch)
+  press_at(tab, :mouse, middle_of(tab, label))
+  move_to(tab, :mouse, in_sky(tab, beat, pitch))
 }
 
 test "a tile that's dragged from the tray is judged before it's dropped, and lands where it showed" {
@@ -30,7 +24,7 @@ test "a tile that's dragged from the tray is judged before it's dropped, and lan
   carry(tab, "Lime tile", 10.7, 6.0)
   expect drawn_at(tab, lime) == (8, 7) and tab.is_disabled("Undo")
   expect tab.is_visible("A leap at bar 3, beat 1")
-  tab.pointer_up()
+  let_go(tab, :mouse)
   expect drawn_at(tab, lime) == (8, 7)
   tab.click("Undo")
   expect tab.count(css(".laid")) == 2 and tab.is_disabled("Undo")
@@ -38,32 +32,28 @@ test "a tile that's dragged from the tray is judged before it's dropped, and lan
 
 test "a laid tile slides with the point by which it's held" {
   tab = open_tab("/")
-  point_at_sky(tab, 4.2, 4.0)
-  tab.pointer_down()
-  point_at_sky(tab, 4.2, 2.0)
-  tab.pointer_up()
+  stroke(tab, :mouse, in_sky(tab, 4.2, 4.0), in_sky(tab, 4.2, 2.0))
   expect drawn_at(tab, amber) == (4, 2)
 }
 
 test "passing over a tile leaves it be, and dropping on it exchanges the two" {
   tab = open_tab("/")
   carry(tab, "Violet tile at bar 1, beat 1", 6.0, 3.0)
-  point_at_sky(tab, 14.0, 3.0)
-  tab.pointer_up()
+  move_to(tab, :mouse, in_sky(tab, 14.0, 3.0))
+  let_go(tab, :mouse)
   expect drawn_at(tab, violet) == (12, 4) and drawn_at(tab, amber) == (4, 4)
   wait(1s)
   carry(tab, "Violet tile at bar 4, beat 1", 6.0, 3.0)
-  tab.pointer_up()
+  let_go(tab, :mouse)
   expect drawn_at(tab, violet) == (4, 4) and drawn_at(tab, amber) == (12, 4)
 }
 
 test "a tile that's dragged below the board goes back to the tray" {
   tab = open_tab("/")
-  tab.hover("Amber tile at bar 2, beat 1")
-  tab.pointer_down()
-  tab.hover("Lime tile")
+  press_at(tab, :mouse, middle_of(tab, "Amber tile at bar 2, beat 1"))
+  move_to(tab, :mouse, middle_of(tab, "Lime tile"))
   expect tab.count(css(".carried")) == 1
-  tab.pointer_up()
+  let_go(tab, :mouse)
   expect tab.count(css(".laid")) == 1 and tab.count(css(".carried")) == 0
 }
 
@@ -72,7 +62,7 @@ test "Escape abandons a drag, and puts back the tile that it had displaced" {
   carry(tab, "Teal tile", 2.0, 0.5)
   expect tab.count(css(".laid.color-2")) == 0
   tab.press("escape")
-  tab.pointer_up()
+  let_go(tab, :mouse)
   expect drawn_at(tab, violet) == (0, 4) and tab.count(css(".laid")) == 2
   expect tab.is_disabled("Undo")
 }
@@ -82,7 +72,7 @@ test "a tile can be flipped in midair, but the board can't be cleared under it" 
   carry(tab, "Lime tile", 10.0, 1.0)
   tab.press("b")
   tab.press("c")
-  tab.pointer_up()
+  let_go(tab, :mouse)
   expect crest(tab, lime) == crest(tab, violet) and drawn_at(tab, lime) == (8, 2)
 }
 
@@ -90,13 +80,12 @@ test "a flip in midair earns no tune, and Escape takes it back" {
   // Flipping the amber tile where it lies would make the original.
   tab = open_tab("/")
   load_board(tab, "first-light", "1ee-0md-0af-0id")
-  tab.hover("Amber tile at bar 2, beat 1")
-  tab.pointer_down()
-  tab.hover("Lime tile")
+  press_at(tab, :mouse, middle_of(tab, "Amber tile at bar 2, beat 1"))
+  move_to(tab, :mouse, middle_of(tab, "Lime tile"))
   tab.press("b")
   expect tab.is_visible("4 beats to fill") and tab.count(css(".tune")) == 0
   tab.press("escape")
-  tab.pointer_up()
+  let_go(tab, :mouse)
   expect saved_layout(tab, "first-light") == "1ee-0md-0af-0id" and tab.is_disabled("Undo")
 }
 
@@ -106,7 +95,7 @@ test "a tile that's flipped in midair finishes a tune only when it's dropped, as
   carry(tab, "Amber tile", 6.0, 2.5)
   tab.press("b")
   expect tab.count(css(".dawn")) == 1 and tab.is_visible("Play")
-  tab.pointer_up()
+  let_go(tab, :mouse)
   expect saved_layout(tab, "first-light") == "0ee-0md-0af-0id" and tab.is_visible("Stop")
   tab.click("Undo")
   expect saved_layout(tab, "first-light") == "1-0md-0af-0id" and tab.is_disabled("Undo")
@@ -121,13 +110,12 @@ test "whatever is pressed in midair, abandoning the drag leaves the game as it w
   over = each("Lime tile at bar 3, beat 1", "Lime tile")
 
   // Pressing a collected tune is the one way to change the board that isn't a command.
-  for keys in Command.all.map(command => command.keys.replace("mod", "control")) + ["enter"] {
-    tab.hover("Teal tile at bar 4, beat 1")
-    tab.pointer_down()
-    tab.hover(over)
+  for keys in every_key + ["enter"] {
+    press_at(tab, :mouse, middle_of(tab, "Teal tile at bar 4, beat 1"))
+    move_to(tab, :mouse, middle_of(tab, over))
     tab.press_in("Tune 1, the original", keys)
     tab.press("escape")
-    tab.pointer_up()
+    let_go(tab, :mouse)
     expect (saved_layout(tab, "first-light"), crest(tab, teal), tab.screen()) == before
   }
 }
@@ -136,49 +124,38 @@ test "a click on the sky lays the selected tile there, but doesn't move one that
   tab = open_tab("/")
   tab.click("Teal tile")
   for beat in [14.0, 10.0] {
-    point_at_sky(tab, beat, 0.5)
-    tab.pointer_down()
-    tab.pointer_up()
+    press_at(tab, :mouse, in_sky(tab, beat, 0.5))
+    let_go(tab, :mouse)
     expect drawn_at(tab, teal) == (12, 1)
   }
 }
 
 test "a finger drags a tile at once, and a touch that's canceled changes nothing" {
   set_time_limit(120s)
-  tab = open_blank_tab()
-  tab.add_touch_screen()
-  tab.visit("/")
-  (x, y) = in_sky(tab, 14.0, 0.5)
+  tab = first_visit(:finger)
   for is_canceled in [true, false] {
-    slot = tab.bounding_box("Teal tile")
-    tab.finger_down("Teal tile", slot.width / 2.0, slot.height / 2.0)
-    tab.finger_move(css("#sky"), x, y)
+    press_at(tab, :finger, middle_of(tab, "Teal tile"))
+    move_to(tab, :finger, in_sky(tab, 14.0, 0.5))
     expect drawn_at(tab, teal) == (12, 1)
-    if is_canceled { tab.cancel_touch() } else { tab.finger_up() }
+    if is_canceled { tab.cancel_touch() } else { let_go(tab, :finger) }
     expect tab.count(css(".laid")) == if is_canceled { 2 } else { 3 }
   }
 }
 
 test "a finger can carry a tile off the board and back again" {
   set_time_limit(120s)
-  tab = open_blank_tab()
-  tab.add_touch_screen()
-  tab.visit("/")
-  (x, y) = in_sky(tab, 6.0, 4.0)
-  tab.finger_down(css("#sky"), x, y)
-  tab.finger_move("Lime tile", 5.0, 5.0)
+  tab = first_visit(:finger)
+  press_at(tab, :finger, in_sky(tab, 6.0, 4.0))
+  move_to(tab, :finger, :on("Lime tile", 5.0, 5.0))
   expect tab.count(css(".laid")) == 1
-  (later_x, lower_y) = in_sky(tab, 10.0, 2.0)
-  tab.finger_move(css("#sky"), later_x, lower_y)
-  tab.finger_up()
+  move_to(tab, :finger, in_sky(tab, 10.0, 2.0))
+  let_go(tab, :finger)
   expect drawn_at(tab, amber) == (8, 2)
 }
 
 test "a click or a tap on a laid tile's outline selects it, and doesn't take it off the board" {
   set_time_limit(120s)
-  tab = open_blank_tab()
-  tab.add_touch_screen()
-  tab.visit("/")
+  tab = first_visit(:finger)
   tab.click("Violet tile")
   expect tab.texts(css(".chosen")) == ["Violet tile"]
   tab.tap("Amber tile")
@@ -190,7 +167,7 @@ test "the drop that finishes a tune sets it playing and collects it, but hoverin
   click_all(tab, ["Backward", "Lime tile", "Backward", "Lay down", "Lower"])
   carry(tab, "Teal tile", 14.0, 1.5)
   expect tab.count(css(".dawn")) == 1 and tab.count(css(".tune")) == 0 and tab.is_visible("Play")
-  tab.pointer_up()
+  let_go(tab, :mouse)
   wait(3s)
   expect tab.count(css(".tune")) == 1 and tab.is_visible("Stop")
 }
@@ -198,12 +175,11 @@ test "the drop that finishes a tune sets it playing and collects it, but hoverin
 test "a press on a tile is forgotten if another puzzle is opened before it moves" {
   tab = open_tab("/")
   open_puzzle(tab, "The Notebook")
-  tab.hover("Sand tile")
-  tab.pointer_down()
+  press_at(tab, :mouse, middle_of(tab, "Sand tile"))
   tab.press_in("Puzzle 10 of 12", "enter")
   tab.press_in("Night Sky, not yet solved", "enter")
-  point_at_sky(tab, 2.0, 2.0)
-  tab.pointer_up()
+  move_to(tab, :mouse, in_sky(tab, 2.0, 2.0))
+  let_go(tab, :mouse)
   expect tab.is_visible("Puzzle 4 of 12") and tab.count(css(".laid")) == 0
 }
 
@@ -217,7 +193,7 @@ test "uneven tiles can be dragged to their beats and heights on a longer board" 
     ("Violet", 12.5, 6.5), ("Blue", 8.5, 7.5),
   ] {
     carry(tab, "{color} tile", beat * 16.0 / 24.0, pitch)
-    tab.pointer_up()
+    let_go(tab, :mouse)
     wait(1s)
   }
 
@@ -227,7 +203,7 @@ test "uneven tiles can be dragged to their beats and heights on a longer board" 
 
 test "a press that slips along a laid tile's outline selects the tile, and leaves it on the board" {
   tab = open_tab("/")
-  stroke(tab, each(Device.all), ("Violet tile", 20.0, 10.0), ("Violet tile", 26.0, 10.0))
+  stroke(tab, each(Device.all), :on("Violet tile", 20.0, 10.0), :on("Violet tile", 26.0, 10.0))
   expect tab.texts(css(".chosen")) == ["Violet tile"]
   expect tab.is_visible("Violet tile at bar 1, beat 1")
   expect tab.is_visible("8 beats to fill, 2 things to mend") and tab.is_disabled("Undo")
@@ -235,7 +211,7 @@ test "a press that slips along a laid tile's outline selects the tile, and leave
 
 test "an outline that has been slipped on can still be selected by a key or a click" {
   tab = open_tab("/")
-  stroke(tab, :mouse, ("Violet tile", 20.0, 10.0), ("Violet tile", 26.0, 10.0))
+  stroke(tab, :mouse, :on("Violet tile", 20.0, 10.0), :on("Violet tile", 26.0, 10.0))
   tab.press_in("Lime tile", "enter")
   if each(true, false) { tab.press_in("Violet tile", "enter") } else { tab.click("Violet tile") }
   expect tab.texts(css(".chosen")) == ["Violet tile"]
@@ -244,10 +220,14 @@ test "an outline that has been slipped on can still be selected by a key or a cl
 test "a laid tile can't be dragged by its outline, but can still be dragged down to the tray" {
   tab = open_tab("/")
   device = each(Device.all)
-  (x, y) = in_sky(tab, 14.0, 3.0)
-  stroke(tab, device, ("Amber tile", 20.0, 10.0), (css("#sky"), x, y))
+  stroke(tab, device, :on("Amber tile", 20.0, 10.0), in_sky(tab, 14.0, 3.0))
   expect tab.is_visible("Amber tile at bar 2, beat 1") and tab.is_disabled("Undo")
-  stroke(tab, device, ("Amber tile at bar 2, beat 1", 20.0, 10.0), ("Violet tile", 20.0, 10.0))
+  stroke(
+    tab,
+    device,
+    :on("Amber tile at bar 2, beat 1", 20.0, 10.0),
+    :on("Violet tile", 20.0, 10.0),
+  )
   expect tab.is_visible("12 beats to fill") and tab.texts(css(".chosen")) == ["Amber tile"]
 }
 
@@ -259,8 +239,7 @@ test "however a press on a tile slips, selecting doesn't change the board" {
     each("Amber tile", "Teal tile", "Amber tile at bar 2, beat 1", "Violet tile at bar 1, beat 3")
 
   // Changing places has left the violet tile on a beat that it wouldn't snap to.
-  tab = open_tab("/")
-  tab.resize(width, height)
+  tab = first_visit(:mouse, width, height)
   load_board(tab, "late-riser", "1cd-2-2gd-3")
   tab.click("Later")
   expect saved_layout(tab, "late-riser") == "1ed-2-2cd-3"
@@ -274,7 +253,7 @@ test "however a press on a tile slips, selecting doesn't change the board" {
     y = box.height / 2.0 + down * (box.height / 2.0 - 1.0)
     for slip in [3.0, 6.0] {
       tab.press_in("Lime tile", "enter")
-      stroke(tab, device, (pressed, x, y), (pressed, x + across * slip, y + down * slip))
+      stroke(tab, device, :on(pressed, x, y), :on(pressed, x + across * slip, y + down * slip))
       expect saved_layout(tab, "late-riser") == "1ed-2-2cd-3" and tab.is_disabled("Undo")
     }
   }
@@ -284,9 +263,9 @@ test "a press that slips off a tile isn't a tap on the sky, but the next press t
   tab = open_tab("/")
   tab.click("Teal tile")
   on_board = "Violet tile at bar 1, beat 1"
-  stroke(tab, :mouse, (on_board, 50.0, 1.0), (on_board, 50.0, -2.0))
+  stroke(tab, :mouse, :on(on_board, 50.0, 1.0), :on(on_board, 50.0, -2.0))
   expect tab.is_visible(on_board) and tab.is_disabled("Undo")
-  (x, y) = in_sky(tab, 14.0, 0.5)
-  stroke(tab, :mouse, (css("#sky"), x, y), (css("#sky"), x, y))
+  press_at(tab, :mouse, in_sky(tab, 14.0, 0.5))
+  let_go(tab, :mouse)
   expect drawn_at(tab, teal) == (12, 1)
 }

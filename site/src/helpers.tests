@@ -1,5 +1,6 @@
 import json
 import test_tabs { BrowserTab, css, open_blank_tab, wait }
+import ./commands { Command }
 import ./puzzle/notebook { Notebook }
 import ./sound/score { Tone }
 import ./sound/speaker { Speaker }
@@ -39,6 +40,8 @@ pub fn crest(tab: BrowserTab, color: Int) -> Text {
 pub fn click_all(tab: BrowserTab, labels: [Str]) {
   for label in labels { tab.click(label) }
 }
+
+pub const every_key: List<Text> = Command.all.map(command => command.keys.replace("mod", "control"))
 
 // The colors of the first puzzle's tiles.
 pub const amber = 0
@@ -106,26 +109,8 @@ pub fn saved_layout(tab: BrowserTab, id: Str) -> Text {
 
 pub type Device = mouse | finger
 
-// Presses a point of one element, moves to a point of another or the same, and lets go. Each point
-// is in pixels from its element's corner.
-pub fn stroke(tab: BrowserTab, device: Device, from: (Str, F64, F64), to: (Str, F64, F64)) {
-  match device {
-    :mouse => {
-      tab.point_at(from.0, from.1, from.2)
-      tab.pointer_down()
-      tab.point_at(to.0, to.1, to.2)
-      tab.pointer_up()
-    }
-    :finger => {
-      tab.finger_down(from.0, from.1, from.2)
-      tab.finger_move(to.0, to.1, to.2)
-      tab.finger_up()
-    }
-  }
-}
-
-// A first visit, on a screen of this size.
-pub fn first_visit(device: Device, width: Int, height: Int) -> BrowserTab {
+// A first visit, on a screen of this size. A touch screen makes the buttons bigger.
+pub fn first_visit(device: Device, width: Int = 1280, height: Int = 800) -> BrowserTab {
   tab = open_blank_tab()
   if device == :finger { tab.add_touch_screen() }
   tab.resize(width, height)
@@ -133,39 +118,67 @@ pub fn first_visit(device: Device, width: Int, height: Int) -> BrowserTab {
   tab
 }
 
-// The point of the screen that's at an element's middle.
-pub fn middle_of(tab: BrowserTab, target: Str) -> (F64, F64) {
+// A point to press, in pixels from a top left corner. One that's on an element follows it, is
+// scrolled into sight, and can't be pressed if it's covered. One that's on the screen stays where
+// it is, whatever is there.
+pub type Aim = on(target: Text, x: F64, y: F64) | on_screen(x: F64, y: F64)
+
+pub fn middle_of(tab: BrowserTab, target: Str) -> Aim {
   box = tab.bounding_box(target)
-  (box.x + box.width / 2.0, box.y + box.height / 2.0)
+  :on(target, box.width / 2.0, box.height / 2.0)
 }
 
-// These go by points of the screen, whatever is there. A step that names its target would follow
-// it, and scroll it into sight.
-pub fn press_at(tab: BrowserTab, device: Device, point: (F64, F64)) {
+// Where a point is on the screen now.
+pub fn on_screen(tab: BrowserTab, point: Aim) -> Aim {
+  :on(target, x, y) = point else return point
+  box = tab.bounding_box(target)
+  :on_screen(box.x + x, box.y + y)
+}
+
+// A tab's own steps always name an element.
+fn step_target(tab: BrowserTab, point: Aim) -> (Text, F64, F64) {
+  match point {
+    :on(target, x, y) => (target, x, y)
+    :on_screen(x, y) => (css("html"), x, y + scrolled(tab))
+  }
+}
+
+pub fn press_at(tab: BrowserTab, device: Device, point: Aim) {
   if device == :finger {
-    tab.finger_down(css("html"), point.0, point.1 + scrolled(tab))
+    (target, x, y) = step_target(tab, point)
+    tab.finger_down(target, x, y)
   } else {
     move_to(tab, device, point)
     tab.pointer_down()
   }
 }
 
-pub fn move_to(tab: BrowserTab, device: Device, point: (F64, F64)) {
-  (x, y) = (point.0, point.1 + scrolled(tab))
-  if device == :finger {
-    tab.finger_move(css("html"), x, y)
-  } else {
-    tab.point_at(css("html"), x, y)
-  }
+pub fn move_to(tab: BrowserTab, device: Device, point: Aim) {
+  (target, x, y) = step_target(tab, point)
+  if device == :finger { tab.finger_move(target, x, y) } else { tab.point_at(target, x, y) }
 }
 
 pub fn let_go(tab: BrowserTab, device: Device) {
   if device == :finger { tab.finger_up() } else { tab.pointer_up() }
 }
 
-pub fn tap_at(tab: BrowserTab, point: (F64, F64)) {
+pub fn stroke(tab: BrowserTab, device: Device, from: Aim, to: Aim) {
+  press_at(tab, device, from)
+  move_to(tab, device, to)
+  let_go(tab, device)
+}
+
+pub fn tap_at(tab: BrowserTab, point: Aim) {
   press_at(tab, :finger, point)
   let_go(tab, :finger)
+}
+
+// Taps the screen where each of these buttons is, without scrolling to it.
+pub fn tap_all(tab: BrowserTab, labels: [Str]) {
+  for label in labels {
+    tap_at(tab, on_screen(tab, middle_of(tab, label)))
+    wait(500ms)
+  }
 }
 
 // How far the page has been scrolled, in pixels.

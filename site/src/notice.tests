@@ -1,8 +1,8 @@
 // The notices about hints and turns.
 import test_tabs { BrowserTab, css, open_tab, wait }
 import ./helpers {
-  Device, QuietSpeaker, choose_easy, click_all, first_visit, let_go, load_board, middle_of, move_to,
-  open_number, press_at, saved_layout, scroll_page, scrolled, tap_at,
+  Device, QuietSpeaker, choose_easy, click_all, first_visit, load_board, open_number, saved_layout,
+  scroll_page, scrolled, stroke, tap_all,
 }
 import ./sound/speaker { Speaker }
 
@@ -11,13 +11,6 @@ with test_tabs, Speaker = QuietSpeaker {}
 const notice = ".toast"
 
 fn showing(tab: BrowserTab) -> List<Text> { tab.texts(css("{notice} > span")) }
-
-fn tap_all(tab: BrowserTab, labels: [Str]) {
-  for label in labels {
-    tap_at(tab, middle_of(tab, label))
-    wait(500ms)
-  }
-}
 
 test "on a narrow phone, Higher can be tapped while a notice says to slide the tile higher" {
   tab = first_visit(:finger, 360, 700)
@@ -44,10 +37,14 @@ test "on a narrow phone, the next tile can be dragged from the tray while a hint
   tap_all(tab, ["Hint"])
   expect saved_layout(tab, "easy-1") == "0ae-0-0-0"
   expect showing(tab) == ["The Amber tile fits like this at bar 1, beat 1."]
-  (x, y) = middle_of(tab, "Teal tile")
-  press_at(tab, :finger, (x, y))
-  move_to(tab, :finger, (x, middle_of(tab, css("#sky")).1))
-  let_go(tab, :finger)
+  (slot, sky) = (tab.bounding_box("Teal tile"), tab.bounding_box(css("#sky")))
+  x = slot.x + slot.width / 2.0
+  stroke(
+    tab,
+    :finger,
+    :on_screen(x, slot.y + slot.height / 2.0),
+    :on_screen(x, sky.y + sky.height / 2.0),
+  )
   expect saved_layout(tab, "easy-1") == "0ae-0ee-0-0" and scrolled(tab) == 0.0
 }
 

@@ -1,8 +1,7 @@
 import random
 import test_tabs { css, open_tab, wait }
-import ./commands { Command }
 import ./helpers {
-  Device, QuietSpeaker, click_all, finish_first_puzzle, load_board, percent_of, stroke,
+  Device, QuietSpeaker, click_all, every_key, finish_first_puzzle, load_board, percent_of, stroke,
 }
 import ./model { Tune, modeled }
 import ./puzzle/catalog { puzzles }
@@ -91,7 +90,12 @@ test "letting go anywhere on a laid tile's outline selects the tile, and plays i
   set_time_limit(120s)
   tab = open_tab("/")
   slip = each(0.0, 3.0, 6.0, 120.0)
-  stroke(tab, each(Device.all), ("Violet tile", 20.0, 10.0), ("Violet tile", 20.0 + slip, 10.0))
+  stroke(
+    tab,
+    each(Device.all),
+    :on("Violet tile", 20.0, 10.0),
+    :on("Violet tile", 20.0 + slip, 10.0),
+  )
   wait(beat * 6)
   expect notes(:lead) == [71, 71, 72, 74]
   expect tab.texts(css(".chosen")) == ["Violet tile"] and tab.is_disabled("Undo")
@@ -259,8 +263,7 @@ test "whatever is pressed during play, each tone is timed for the moment that th
   tab = open_tab("/")
   if each(true, false) { tab.press("m") }
   var rng = random.new(each(1, 2))
-  var keys =
-    Command.all.map(command => command.keys.replace("mod", "control")) + List.filled(5, "m")
+  var keys = every_key + List.filled(5, "m")
   rng.shuffle(edit keys)
 
   // A speaker counts a tone's start in seconds from when it was last told to start over.

@@ -1,10 +1,9 @@
 // Playing while the page is scrolled.
 import random
 import test_tabs { BoundingBox, BrowserTab, css, wait }
-import ./commands { Command }
 import ./helpers {
-  Device, QuietSpeaker, finish_by_hints, first_visit, let_go, load_board, middle_of, move_to,
-  press_at, saved_layout, scroll_page, scroll_to_foot, scrolled, tap_at,
+  Device, QuietSpeaker, every_key, finish_by_hints, first_visit, let_go, load_board, middle_of,
+  move_to, on_screen, press_at, saved_layout, scroll_page, scroll_to_foot, scrolled, tap_at,
 }
 import ./sound/speaker { Speaker }
 
@@ -22,9 +21,9 @@ test "at the foot of the page, a tile that's dragged up one step lands one step 
 
   // This is in the amber tile's third row.
   (x, y) = (sky.x + sky.width * 0.375, sky.y + 6.5 * step)
-  press_at(tab, device, (x, y))
+  press_at(tab, device, :on_screen(x, y))
   for part in [0.25, 0.5, 0.75, 1.0] {
-    move_to(tab, device, (x, y - part * step))
+    move_to(tab, device, :on_screen(x, y - part * step))
     expect tab.bounding_box(css("#sky")) == sky
   }
 
@@ -35,7 +34,7 @@ test "at the foot of the page, a tile that's dragged up one step lands one step 
 test "at the foot of the page, two taps on the same point both press Backward" {
   tab = first_visit(:finger, 390, 844)
   scroll_to_foot(tab)
-  backward = middle_of(tab, "Backward")
+  backward = on_screen(tab, middle_of(tab, "Backward"))
   for tiles in ["0ee-2-0af-1", "1ee-2-0af-1"] {
     tap_at(tab, backward)
     expect saved_layout(tab, "first-light") == tiles
@@ -63,7 +62,7 @@ test "however far the page is scrolled, no command moves the sky or a button" {
 
   // Each command is given once, hints then finish the tune, and it's broken up again.
   var rng = random.new(u64(width))
-  var keys = Command.all.map(command => command.keys.replace("mod", "control"))
+  var keys = every_key
   rng.shuffle(edit keys)
   keys += List.filled(tab.count(css(".slot")), "h") + ["up", "c"]
   for key in keys {

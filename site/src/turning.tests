@@ -1,7 +1,8 @@
 // Upside down, as it's pressed in the page.
 import test_tabs { BrowserTab, css, open_tab, wait }
 import ./helpers {
-  QuietSpeaker, amber, click_all, lime, load_board, saved_layout, tallies, teal, untouched,
+  QuietSpeaker, amber, click_all, let_go, lime, load_board, move_to, press_at, saved_layout,
+  tallies, teal, untouched,
 }
 import ./sound/speaker { Speaker }
 
@@ -83,11 +84,10 @@ test "a tile in midair turns over inside its frame, even where it would have no 
   (before, after) = each(("1ee-2-0af-1", "3ee-2-0af-1"), ("1ea-2-0af-1", "3ea-2-0af-1"))
   tab = open_tab("/")
   load_board(tab, "first-light", before)
-  tab.point_at("Amber tile at bar 2, beat 1", 40.0, 40.0)
-  tab.pointer_down()
-  tab.point_at("Amber tile at bar 2, beat 1", 48.0, 40.0)
+  press_at(tab, :mouse, :on("Amber tile at bar 2, beat 1", 40.0, 40.0))
+  move_to(tab, :mouse, :on("Amber tile at bar 2, beat 1", 48.0, 40.0))
   tab.press("u")
-  tab.pointer_up()
+  let_go(tab, :mouse)
   expect saved_layout(tab, "first-light") == after and not tab.has_text(css("body"), "no room")
 }
 

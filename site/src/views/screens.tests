@@ -1,8 +1,7 @@
 // What can be seen on a desk's screen, and on a phone's held either way.
 import test_tabs { BoundingBox, BrowserTab, css, open_blank_tab, open_tab, wait }
 import ../helpers {
-  Device, choose_easy, first_visit, load_board, middle_of, open_number, saved_layout, stroke,
-  tap_at,
+  Device, choose_easy, first_visit, load_board, open_number, saved_layout, stroke, tap_all,
 }
 import ../model { modeled }
 import ../puzzle/helpers as boards
@@ -27,8 +26,7 @@ fn Screen.box(self) -> BoundingBox {
 }
 
 fn open_on(screen: Screen, id: Str, tiles: Str) -> BrowserTab {
-  tab = open_tab("/")
-  tab.resize(screen.width, screen.height)
+  tab = first_visit(:mouse, screen.width, screen.height)
   load_board(tab, id, tiles)
 
   // Marks take a moment to grow.
@@ -139,13 +137,8 @@ test "on a narrow phone, a new player sees the sky, the tools, the tray and Play
 
 test "every puzzle fits a phone that's held either way, as it opens and when it's full" {
   set_time_limit(120s)
-  tab = open_blank_tab()
-
-  // A touch screen makes the buttons bigger.
-  if each(true, false) { tab.add_touch_screen() }
-  tab.visit("/")
   screen = each(Screen.upright, Screen.sideways)
-  tab.resize(screen.width, screen.height)
+  tab = first_visit(each(Device.all), screen.width, screen.height)
   for played in modeled {
     for laid in [played.opening_board(), boards.jumbled(played, 0)] {
       load_board(tab, played.id, layout.of(laid))
@@ -158,10 +151,10 @@ test "every puzzle fits a phone that's held either way, as it opens and when it'
 
 test "on a sideways phone, a tile is dragged down to the tray and up again" {
   tab = open_on(:sideways, "first-light", "1ee-2-0af-1")
-  stroke(tab, :finger, ("Amber tile at bar 2, beat 1", 9.0, 9.0), ("Amber tile", 9.0, 9.0))
+  stroke(tab, :finger, :on("Amber tile at bar 2, beat 1", 9.0, 9.0), :on("Amber tile", 9.0, 9.0))
   expect tab.is_visible("12 beats to fill")
   sky = tab.bounding_box(css("#sky"))
-  stroke(tab, :finger, ("Amber tile", 9.0, 9.0), (css("#sky"), sky.width * 0.77, 50.0))
+  stroke(tab, :finger, :on("Amber tile", 9.0, 9.0), :on(css("#sky"), sky.width * 0.77, 50.0))
   expect tab.is_visible("Amber tile at bar 4, beat 1")
 }
 
@@ -203,8 +196,7 @@ test "on a narrow phone, nine marks leave the notes beside them in sight" {
 test "in every puzzle and on each screen, no mark touches another or covers a note beside it" {
   set_time_limit(120s)
   screen = each(Screen.all)
-  tab = open_tab("/")
-  tab.resize(screen.width, screen.height)
+  tab = first_visit(:mouse, screen.width, screen.height)
   for index, played in modeled {
     for seed in 0..3 {
       tiles = layout.of(boards.jumbled(played, u64(3 * index + seed)))
@@ -225,9 +217,7 @@ test "on a sideways phone, a notice covers neither the tray nor the tools" {
 }
 
 test "with a touch screen's bigger buttons, nothing spills over the side of a screen or a button" {
-  tab = open_blank_tab()
-  tab.add_touch_screen()
-  tab.visit("/")
+  tab = first_visit(:finger)
   for screen in Screen.all {
     tab.resize(screen.width, screen.height)
     expect is_within(tab.bounding_box("Play"), screen.box())
@@ -237,9 +227,7 @@ test "with a touch screen's bigger buttons, nothing spills over the side of a sc
 
 test "each trail's most crowded puzzle fits every screen, with its count of flips and Start over" {
   set_time_limit(120s)
-  tab = open_blank_tab()
-  if each(true, false) { tab.add_touch_screen() }
-  tab.visit("/")
+  tab = first_visit(each(Device.all))
   walked = each(Trail.all)
 
   // It has the tallest tile, the narrowest, the most of them, and a long name.
@@ -274,7 +262,7 @@ test "on a small phone that's held sideways, a trail has Undo, Redo and the rest
     ("Redo", "0af-0-0-0"),
   ] {
     wait(1s)
-    tap_at(tab, middle_of(tab, label))
+    tap_all(tab, [label])
     expect saved_layout(tab, "easy-1") == tiles
   }
 

@@ -1,17 +1,11 @@
 import test_tabs { BrowserTab, css, open_blank_tab, open_tab, wait }
 import ./helpers {
-  Aim, Device, amber, click_all, crest, drawn_at, every_key, finish_first_puzzle, first_visit,
+  Device, amber, click_all, crest, drawn_at, every_key, finish_first_puzzle, first_visit, in_sky,
   let_go, lime, load_board, middle_of, move_to, open_puzzle, press_at, saved_layout, stroke, teal,
   violet,
 }
 
 with test_tabs
-
-// A point in the first puzzle's sky.
-fn in_sky(tab: BrowserTab, beat: F64, pitch: F64) -> Aim {
-  sky = tab.bounding_box(css("#sky"))
-  :on(css("#sky"), beat / 16.0 * sky.width, (8.5 - pitch) / 12.0 * sky.height)
-}
 
 // Takes a tile by its middle, and holds that over a point in the sky.
 fn carry(tab: BrowserTab, label: Str, beat: F64, pitch: F64) {
@@ -192,8 +186,7 @@ test "uneven tiles can be dragged to their beats and heights on a longer board" 
     ("Teal", 21.5, 7.5), ("Amber", 1.5, 2.0), ("Lime", 17.0, 7.0), ("Pink", 5.0, 5.5),
     ("Violet", 12.5, 6.5), ("Blue", 8.5, 7.5),
   ] {
-    carry(tab, "{color} tile", beat * 16.0 / 24.0, pitch)
-    let_go(tab, :mouse)
+    stroke(tab, :mouse, middle_of(tab, "{color} tile"), in_sky(tab, beat, pitch, beats: 24))
     wait(1s)
   }
 

@@ -1,5 +1,5 @@
 import json
-import test_tabs { BrowserTab, css, open_blank_tab, wait }
+import test_tabs { BoundingBox, BrowserTab, css, open_blank_tab, wait }
 import ./commands { Command }
 import ./puzzle/notebook { Notebook }
 import ./sound/score { Tone }
@@ -190,3 +190,57 @@ pub fn scroll_page(tab: BrowserTab, pixels: F64) {
 }
 
 pub fn scroll_to_foot(tab: BrowserTab) { scroll_page(tab, 5000.0) }
+
+// The sky as the browser has laid it out. It's `ticks` wide, and has a row for each pitch from 8
+// down to -3.
+pub data Sky { box: BoundingBox, ticks: F64 }
+
+// The first puzzle has 16 beats.
+pub fn sky_of(tab: BrowserTab, beats: Int = 16) -> Sky {
+  Sky { box: tab.bounding_box(css("#sky")), ticks: F64(2 * beats) }
+}
+
+pub fn Sky.tick_width(self) -> F64 { @box.width / @ticks }
+
+pub fn Sky.row_height(self) -> F64 { @box.height / 12.0 }
+
+// Where a moment and a pitch are on the screen.
+pub fn Sky.to_pixels(self, ticks: F64, pitch: F64) -> (F64, F64) {
+  (@box.x + ticks * @tick_width(), @box.y + (8.5 - pitch) * @row_height())
+}
+
+fn Sky.from_pixels(self, x: F64, y: F64) -> (F64, F64) {
+  ((x - @box.x) / @tick_width(), 8.5 - (y - @box.y) / @row_height())
+}
+
+pub fn in_sky(tab: BrowserTab, beat: F64, pitch: F64, beats: Int = 16) -> Aim {
+  sky = sky_of(tab, beats: beats)
+  (x, y) = sky.to_pixels(2.0 * beat, pitch)
+  :on(css("#sky"), x - sky.box.x, y - sky.box.y)
+}
+
+// The middle of each match, in ticks from the sky's left edge and as a pitch, to the nearest half.
+pub fn positions(tab: BrowserTab, selector: Str, beats: Int = 16) -> List<(F64, F64)> {
+  if tab.count(css(selector)) == 0 { return [] }
+  sky = sky_of(tab, beats: beats)
+  tab.bounding_boxes(css(selector)).map(box => {
+    (ticks, pitch) = sky.from_pixels(box.x + box.width / 2.0, box.y + box.height / 2.0)
+    ((ticks * 2.0).round() / 2.0, (pitch * 2.0).round() / 2.0)
+  })
+}
+
+// The position of something that's drawn on one tick, at one pitch.
+pub fn on_tick(tick: Int, pitch: Int) -> (F64, F64) { (F64(tick) + 0.5, F64(pitch)) }
+
+// The pitch at which each match is drawn, once any tile has come to rest.
+pub fn pitches(tab: BrowserTab, selector: Str) -> List<Int> {
+  wait(400ms)
+  positions(tab, selector).map(((_, pitch)) => {
+    expect pitch == pitch.round()
+    pitch.to_int_clamped(-99, 99)
+  })
+}
+
+pub fn note_pitches(tab: BrowserTab, color: Int) -> List<Int> {
+  pitches(tab, ".laid.color-{color} .note")
+}

@@ -108,6 +108,8 @@ pub fn Tune.turned(self, tile: Int) -> Tune? {
   Tune { ..self, cells }
 }
 
+pub fn Tune.beats(self) -> Int { @cells.size / 2 }
+
 pub fn Tune.strong_beats(self) -> List<Int> {
   List
     .filled_by(@cells.size / 2, beat => beat)

@@ -3,7 +3,7 @@ import random
 import test_tabs { BoundingBox, BrowserTab, css, wait }
 import ./helpers {
   Device, QuietSpeaker, every_key, finish_by_hints, first_visit, let_go, load_board, middle_of,
-  move_to, on_screen, press_at, saved_layout, scroll_page, scroll_to_foot, scrolled, tap_at,
+  move_to, on_screen, press_at, saved_layout, scroll_page, scroll_to_foot, scrolled, sky_of, tap_at,
 }
 import ./sound/speaker { Speaker }
 
@@ -16,19 +16,18 @@ test "at the foot of the page, a tile that's dragged up one step lands one step 
   tab = first_visit(device, width, height)
   scroll_to_foot(tab)
   expect scrolled(tab) > 0.0
-  sky = tab.bounding_box(css("#sky"))
-  step = sky.height / 12.0
+  sky = sky_of(tab)
 
   // This is in the amber tile's third row.
-  (x, y) = (sky.x + sky.width * 0.375, sky.y + 6.5 * step)
+  (x, y) = sky.to_pixels(12.0, 2.0)
   press_at(tab, device, :on_screen(x, y))
   for part in [0.25, 0.5, 0.75, 1.0] {
-    move_to(tab, device, :on_screen(x, y - part * step))
-    expect tab.bounding_box(css("#sky")) == sky
+    move_to(tab, device, :on_screen(x, y - part * sky.row_height()))
+    expect sky_of(tab) == sky
   }
 
   let_go(tab, device)
-  expect saved_layout(tab, "first-light") == "1ef-2-0af-1" and tab.bounding_box(css("#sky")) == sky
+  expect saved_layout(tab, "first-light") == "1ef-2-0af-1" and sky_of(tab) == sky
 }
 
 test "at the foot of the page, two taps on the same point both press Backward" {
@@ -42,7 +41,7 @@ test "at the foot of the page, two taps on the same point both press Backward" {
 }
 
 // Where the sky, the tray's tiles and the buttons round them are on the screen.
-fn places(tab: BrowserTab) -> List<BoundingBox> {
+fn control_boxes(tab: BrowserTab) -> List<BoundingBox> {
   tab.bounding_boxes(css("#sky, .puzzle-bar button, .tools button, .slot"))
 }
 
@@ -67,10 +66,10 @@ test "however far the page is scrolled, no command moves the sky or a button" {
   keys += List.filled(tab.count(css(".slot")), "h") + ["up", "c"]
   for key in keys {
     scroll_page(tab, [5000.0, 5000.0, -150.0, -5000.0][rng.below(4)])
-    before = places(tab)
+    before = control_boxes(tab)
     tab.press(key)
     wait(100ms)
-    for i, box in places(tab) { expect (key, box) == (key, before[i]) }
+    for i, box in control_boxes(tab) { expect (key, box) == (key, before[i]) }
   }
 
   expect tab.count(css(".tune")) > 0

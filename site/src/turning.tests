@@ -1,44 +1,38 @@
 // Upside down, as it's pressed in the page.
 import test_tabs { BrowserTab, css, open_tab, wait }
 import ./helpers {
-  QuietSpeaker, amber, click_all, let_go, lime, load_board, move_to, press_at, saved_layout,
-  tallies, teal, untouched,
+  QuietSpeaker, amber, click_all, let_go, lime, load_board, move_to, note_pitches, press_at,
+  saved_layout, tallies, teal, untouched,
 }
 import ./sound/speaker { Speaker }
 
 with test_tabs, Speaker = QuietSpeaker {}
 
-// The pitches at which a laid tile's notes are drawn, once it has come to rest.
-fn drawn(tab: BrowserTab, color: Int) -> List<Int> {
-  wait(400ms)
-  sky = tab.bounding_box(css("#sky"))
-  tab.bounding_boxes(css(".laid.color-{color} .note")).map(box => {
-    (8.5 - (box.y + box.height / 2.0 - sky.y) / sky.height * 12.0).round().to_int_clamped(-99, 99)
-  })
-}
-
 fn complaints(tab: BrowserTab) -> List<Text> { tab.texts(css(".complaint strong")) }
 
 test "a laid tile turns about its first note, by button or by key, as one step that's saved" {
   tab = open_tab("/")
-  expect drawn(tab, amber) == [1, 2, 3, 4]
+  expect note_pitches(tab, amber) == [1, 2, 3, 4]
   if each(true, false) { tab.click("Upside down") } else { tab.press("u") }
-  expect drawn(tab, amber) == [1, 0, -1, -2] and saved_layout(tab, "first-light") == "3eb-2-0af-1"
+  expect note_pitches(tab, amber) == [1, 0, -1, -2]
+    and saved_layout(tab, "first-light") == "3eb-2-0af-1"
   expect complaints(tab) == ["A leap at bar 2, beat 1", "A clash at bar 2, beat 3"]
   tab.click("Undo")
   expect saved_layout(tab, "first-light") == "1ee-2-0af-1" and tab.is_disabled("Undo")
   tab.click("Redo")
   tab.reload()
-  expect drawn(tab, amber) == [1, 0, -1, -2] and saved_layout(tab, "first-light") == "3eb-2-0af-1"
+  expect note_pitches(tab, amber) == [1, 0, -1, -2]
+    and saved_layout(tab, "first-light") == "3eb-2-0af-1"
 }
 
 test "turning the original's last tile makes another tune, which is collected and played" {
   tab = open_tab("/")
   load_board(tab, "first-light", "0ee-0md-0af-0id")
   tab.click("Teal tile")
-  expect drawn(tab, teal) == [1, 0, 0] and tab.count(css(".tune")) == 0
+  expect note_pitches(tab, teal) == [1, 0, 0] and tab.count(css(".tune")) == 0
   tab.press("u")
-  expect drawn(tab, teal) == [1, 2, 2] and saved_layout(tab, "first-light") == "0ee-2me-0af-0id"
+  expect note_pitches(tab, teal) == [1, 2, 2]
+    and saved_layout(tab, "first-light") == "0ee-2me-0af-0id"
   expect complaints(tab) == [] and tab.is_visible("Tune 1") and tab.is_visible("Stop")
 }
 
@@ -46,18 +40,18 @@ test "on a trail, a tile that's turned counts as flipped, and its first note's c
   tab = open_tab("/")
   load_board(tab, "easy-1", "0-0ad-0-0")
   tab.click("Teal tile")
-  expect drawn(tab, teal) == [3, 2, 0] and complaints(tab) == ["A clash at bar 1, beat 1"]
+  expect note_pitches(tab, teal) == [3, 2, 0] and complaints(tab) == ["A clash at bar 1, beat 1"]
   tab.click("Upside down")
-  expect drawn(tab, teal) == [3, 4, 6] and complaints(tab) == ["A clash at bar 1, beat 1"]
+  expect note_pitches(tab, teal) == [3, 4, 6] and complaints(tab) == ["A clash at bar 1, beat 1"]
   expect saved_layout(tab, "easy-1") == "0-2ag-0-0" and tab.is_visible("Flipped 1, par 1")
 }
 
 test "a tile whose first note is halfway up it turns over where it lies" {
   tab = open_tab("/")
   load_board(tab, "easy-1", "0af-0-0-0")
-  expect drawn(tab, amber) == [3, 4, 3, 2]
+  expect note_pitches(tab, amber) == [3, 4, 3, 2]
   tab.click("Upside down")
-  expect drawn(tab, amber) == [3, 2, 3, 4] and saved_layout(tab, "easy-1") == "2af-0-0-0"
+  expect note_pitches(tab, amber) == [3, 2, 3, 4] and saved_layout(tab, "easy-1") == "2af-0-0-0"
 }
 
 test "a turn that finishes a trail puzzle at par earns its star" {
@@ -65,9 +59,10 @@ test "a turn that finishes a trail puzzle at par earns its star" {
   load_board(tab, "hard-37", "0aa-1gc-2qg-0ue-0lg")
   tab.click("Lime tile")
   expect tab.is_visible("2 things to mend") and tab.is_visible("Flipped 2, par 3")
-  expect drawn(tab, lime) == [4, 3, 2, 1]
+  expect note_pitches(tab, lime) == [4, 3, 2, 1]
   tab.click("Upside down")
-  expect drawn(tab, lime) == [4, 5, 6, 7] and saved_layout(tab, "hard-37") == "0aa-1gc-2qg-2uh-0lg"
+  expect note_pitches(tab, lime) == [4, 5, 6, 7]
+    and saved_layout(tab, "hard-37") == "0aa-1gc-2qg-2uh-0lg"
   expect tab.is_visible("That’s a tune!")
   expect tallies(tab) == [untouched, untouched, "1 solved, 1 star"]
 }

@@ -1,25 +1,12 @@
 // Reads the whole page back, in every puzzle, and compares it with the model. Places are measured
 // in the browser's own layout, so the style sheets are checked too.
 import test_tabs { BrowserTab, css, open_tab, wait }
-import ../helpers { load_board, saved_layout }
+import ../helpers { load_board, on_tick, positions, saved_layout, sky_of }
 import ../model { Tune, modeled }
 import ../puzzle/helpers as boards
 import ../puzzle/layout
 
 with test_tabs
-
-// The middle of each match, in ticks from the left edge and as a pitch, to the nearest half.
-fn middles(tab: BrowserTab, tune: Tune, selector: Str) -> List<(F64, F64)> {
-  if tab.count(css(selector)) == 0 { return [] }
-  sky = tab.bounding_box(css("#sky"))
-  tab.bounding_boxes(css(selector)).map(box => {
-    ticks = (box.x + box.width / 2.0 - sky.x) / sky.width * F64(tune.cells.size)
-    pitch = 8.5 - (box.y + box.height / 2.0 - sky.y) / sky.height * 12.0
-    ((ticks * 2.0).round() / 2.0, (pitch * 2.0).round() / 2.0)
-  })
-}
-
-fn middle_of(tick: Int, pitch: Int) -> (F64, F64) { (F64(tick) + 0.5, F64(pitch)) }
 
 fn expect_rules(tab: BrowserTab, tune: Tune) {
   steps = if tune.terms.join == 1 { "1 step" } else { "2 steps" }
@@ -40,12 +27,12 @@ fn expect_rules(tab: BrowserTab, tune: Tune) {
 
 // These are what a player goes by to find the beat that a complaint names.
 fn expect_bars(tab: BrowserTab, tune: Tune) {
-  (bar, beats) = (tune.terms.bar, tune.cells.size / 2)
+  (bar, beats) = (tune.terms.bar, tune.beats())
   expect tab.texts(css(".bars li")) == List.filled_by(beats / bar, i => "Bar {i + 1}")
-  expect middles(tab, tune, ".bar-line").map(it => it.0)
+  expect positions(tab, ".bar-line", beats: tune.beats()).map(it => it.0)
     == List.filled_by(beats / bar - 1, i => F64(2 * bar * (i + 1)))
   expect tab.texts(css(".beat")) == List.filled_by(beats, beat => "{beat % bar + 1}")
-  expect middles(tab, tune, ".beat.strong").map(it => it.0)
+  expect positions(tab, ".beat.strong", beats: tune.beats()).map(it => it.0)
     == tune.strong_beats().map(beat => F64(2 * beat + 1))
 }
 
@@ -56,13 +43,14 @@ fn expect_notes(tab: BrowserTab, tune: Tune) {
 
     // Each tick that a note is held for moves its middle along by a half.
     if sounding.is_struck {
-      notes.push(middle_of(tick, sounding.pitch))
+      notes.push(on_tick(tick, sounding.pitch))
     } else {
       notes[notes.size - 1].0 += 0.5
     }
   }
 
-  expect middles(tab, tune, ".laid .note").sorted_by(it => it.0.floor().to_int_clamped(0, 99))
+  expect positions(tab, ".laid .note", beats: tune.beats())
+      .sorted_by(it => it.0.floor().to_int_clamped(0, 99))
     == notes
 }
 
@@ -70,17 +58,18 @@ fn expect_rings_and_houses(tab: BrowserTab, tune: Tune) {
   var rings = List<(F64, F64)>(), lit = List<(F64, F64)>()
   for i, beat in tune.strong_beats() {
     for pitch in model.chord_on(tune.bass[i]) {
-      rings.push(middle_of(2 * beat, pitch))
-      if tune.cells[2 * beat]?.pitch == pitch { lit.push(middle_of(2 * beat, pitch)) }
+      rings.push(on_tick(2 * beat, pitch))
+      if tune.cells[2 * beat]?.pitch == pitch { lit.push(on_tick(2 * beat, pitch)) }
     }
   }
 
-  expect middles(tab, tune, ".ring") == rings
-  expect middles(tab, tune, ".ring.lit") == lit
+  expect positions(tab, ".ring", beats: tune.beats()) == rings
+  expect positions(tab, ".ring.lit", beats: tune.beats()) == lit
   houses: List<Int> = if tune.terms.ends_at_home { [0, 7] } else { [] }
   last = tune.cells[tune.cells.size - 1]?.pitch
-  expect middles(tab, tune, ".house").map(it => it.1) == houses.map(pitch => F64(pitch))
-  expect middles(tab, tune, ".house.lit").map(it => it.1)
+  expect positions(tab, ".house", beats: tune.beats()).map(it => it.1)
+    == houses.map(pitch => F64(pitch))
+  expect positions(tab, ".house.lit", beats: tune.beats()).map(it => it.1)
     == houses.filter(pitch => last == pitch).map(pitch => F64(pitch))
 }
 
@@ -89,15 +78,15 @@ fn expect_glows(tab: BrowserTab, tune: Tune) {
   var ends = List<(F64, F64)>()
   for tick in 1..tune.cells.size {
     match (tune.cells[tick - 1], tune.cells[tick]) {
-      (some(before), none) => ends.push(middle_of(tick, before.pitch))
-      (none, some(after)) => ends.push(middle_of(tick - 1, after.pitch))
+      (some(before), none) => ends.push(on_tick(tick, before.pitch))
+      (none, some(after)) => ends.push(on_tick(tick - 1, after.pitch))
       else => {}
     }
   }
 
-  expect middles(tab, tune, ".reach") == ends
+  expect positions(tab, ".reach", beats: tune.beats()) == ends
   if ends.is_empty() { return }
-  row = tab.bounding_box(css("#sky")).height / 12.0
+  row = sky_of(tab).row_height()
   for glow in tab.bounding_boxes(css(".reach")) {
     expect (glow.height / row / 2.0).floor() == F64(tune.terms.join)
   }
@@ -111,8 +100,9 @@ fn expect_complaints(tab: BrowserTab, tune: Tune) {
   expect tab.texts(css(".complaint .number-badge")) == numbers
   expect tab.texts(css(".rules .broken")) == Set.of(numbers).keys().sorted()
   expect tab.texts(css(".mark")) == numbers
-  expect middles(tab, tune, ".mark") == faults.map(fault => (fault.ticks, fault.pitch))
-  expect middles(tab, tune, ".leap")
+  expect positions(tab, ".mark", beats: tune.beats())
+    == faults.map(fault => (fault.ticks, fault.pitch))
+  expect positions(tab, ".leap", beats: tune.beats())
     == faults.filter(fault => fault.rule == 1).map(fault => (fault.ticks, fault.pitch))
 }
 

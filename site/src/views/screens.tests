@@ -1,7 +1,7 @@
 // What can be seen on a desk's screen, and on a phone's held either way.
 import test_tabs { BoundingBox, BrowserTab, css, open_blank_tab, open_tab, wait }
 import ../helpers {
-  Device, choose_easy, first_visit, load_board, open_number, saved_layout, stroke, tap_all,
+  Device, choose_easy, first_visit, load_board, open_number, saved_layout, sky_of, stroke, tap_all,
 }
 import ../model { modeled }
 import ../puzzle/helpers as boards
@@ -166,11 +166,11 @@ fn expect_clear_marks(tab: BrowserTab, id: Str, tiles: Str) {
   expect tab.texts(css(".mark")) == faults.map(fault => "{fault.rule}")
   if faults.is_empty() { return }
 
-  sky = tab.bounding_box(css("#sky"))
-  (tick_width, row) = (sky.width / F64(tune.cells.size), sky.height / 12.0)
+  sky = sky_of(tab, beats: tune.beats())
   marks = tab.bounding_boxes(css(".mark"))
   for i, mark in marks {
-    expect (mark.x + mark.width / 2.0 - sky.x - faults[i].ticks * tick_width).abs() < 0.5
+    (fault_x, _) = sky.to_pixels(faults[i].ticks, faults[i].pitch)
+    expect (mark.x + mark.width / 2.0 - fault_x).abs() < 0.5
     expect not marks[..i].any(other => other.overlaps(mark))
 
     // The number is 10 pixels high.
@@ -178,8 +178,7 @@ fn expect_clear_marks(tab: BrowserTab, id: Str, tiles: Str) {
     for tick, cell in tune.cells {
       if F64(tick) + 0.5 == faults[i].ticks { continue }
       sounding = cell else continue
-      x = sky.x + (F64(tick) + 0.5) * tick_width
-      y = sky.y + (8.5 - F64(sounding.pitch)) * row
+      (x, y) = sky.to_pixels(F64(tick) + 0.5, F64(sounding.pitch))
 
       // A note is at least 5 pixels across.
       expect not mark.overlaps(BoundingBox { x: x - 2.5, y: y - 2.5, width: 5.0, height: 5.0 })

@@ -1,5 +1,7 @@
 import test_tabs { BrowserTab, css, open_tab }
-import ../helpers { click_all, open_puzzle }
+import ../helpers {
+  click_all, note_pitches, on_tick, open_puzzle, pitches, positions, sky_of, violet,
+}
 
 with test_tabs
 
@@ -22,36 +24,27 @@ test "a ridge is drawn from its tile's notes" {
     == "M0 2.5L0.5 2.5H1.5L2.5 2.5H3.5L4.5 1.5H5.5L6.5 0.5H7.5H8"
 }
 
-// The tick and the pitch under the middle of each match, as the browser has laid them out.
-fn places(tab: BrowserTab, selector: Str, tick_count: F64) -> List<(Int, Int)> {
-  sky = tab.bounding_box(css("#sky"))
-  tab.bounding_boxes(css(selector)).map(box => {
-    across = (box.x + box.width / 2.0 - sky.x) / sky.width * tick_count
-    down = (box.y + box.height / 2.0 - sky.y) / sky.height * 12.0
-    (across.floor().to_int_clamped(-99, 99), 8 - down.floor().to_int_clamped(-99, 99))
-  })
-}
-
 test "the rings are on the notes of each chord, and the notes are drawn at their pitches" {
   tab = open_tab("/")
-  rings = places(tab, ".ring", 32.0)
-  expect Set.of(rings.map(it => it.0)).keys() == [0, 4, 8, 12, 16, 20, 24, 28]
+  rings = positions(tab, ".ring")
+  expect Set.of(rings.map(it => it.0.floor().to_int_clamped(-99, 99))).keys()
+    == [0, 4, 8, 12, 16, 20, 24, 28]
 
   // The first two chords are c e g and f a c.
-  expect rings.filter(it => it.0 == 0).map(it => it.1) == [-3, 0, 2, 4, 7]
-  expect rings.filter(it => it.0 == 4).map(it => it.1) == [-2, 0, 3, 5, 7]
-  expect places(tab, ".ring.lit", 32.0) == [(0, 2), (4, 3), (8, 1)]
-  expect places(tab, ".laid.color-2 .note", 32.0).map(it => it.1) == [2, 2, 3, 4]
+  expect rings.filter(it => it.0 == 0.5).map(it => it.1) == [-3.0, 0.0, 2.0, 4.0, 7.0]
+  expect rings.filter(it => it.0 == 4.5).map(it => it.1) == [-2.0, 0.0, 3.0, 5.0, 7.0]
+  expect positions(tab, ".ring.lit") == [on_tick(0, 2), on_tick(4, 3), on_tick(8, 1)]
+  expect note_pitches(tab, violet) == [2, 2, 3, 4]
 
   // The amber tile was dealt backward, and has to be drawn that way round.
-  amber_notes = places(tab, ".laid.color-0 .note", 32.0).sorted()
-  expect amber_notes.map(it => (it.0 / 2, it.1)) == [(4, 1), (5, 2), (6, 3), (7, 4)]
+  expect positions(tab, ".laid.color-0 .note")
+    == [(9.0, 1.0), (11.0, 2.0), (13.0, 3.0), (15.0, 4.0)]
 }
 
 test "the houses are level with the home notes" {
   tab = open_tab("/")
   open_puzzle(tab, "Pony Ride")
-  expect places(tab, ".house", 32.0).map(it => it.1) == [0, 7]
+  expect pitches(tab, ".house") == [0, 7]
 }
 
 test "the bass line rises and falls with its notes" {
@@ -63,9 +56,9 @@ test "the bass line rises and falls with its notes" {
 
 test "the glow at an open end covers just the steps that could join it" {
   tab = open_tab("/")
-  expect places(tab, ".reach", 32.0) == [(16, 4)]
-  row = tab.bounding_box(css("#sky")).height / 12.0
+  expect positions(tab, ".reach") == [on_tick(16, 4)]
+  row = sky_of(tab).row_height()
   expect 4.0 * row < tab.bounding_box(css(".reach")).height < 5.0 * row
   click_all(tab, ["Later", "Later"])
-  expect places(tab, ".reach", 32.0) == [(8, 4), (23, 1)]
+  expect positions(tab, ".reach") == [on_tick(8, 4), on_tick(23, 1)]
 }

@@ -12,3 +12,16 @@ window.AudioContext = class extends OfflineAudioContext {
   get currentTime() { return this.lastRead = (performance.now() - this.opened) / 1000; }
   get state() { return "running"; }
 };
+
+// Each tone that the page has scheduled: when it starts, and how long it had to wait for its turn.
+const tones = [];
+
+const start = OscillatorNode.prototype.start;
+OscillatorNode.prototype.start = function (when) {
+  tones.push({ wave: this.type, time: when, delay: when - context.lastRead });
+  start.call(this, when);
+};
+
+// Only the lead has a square wave. Only the bass has a sawtooth, until the tune is finished.
+const leadTones = () => tones.filter(tone => tone.wave === "square");
+const bassTones = () => tones.filter(tone => tone.wave === "sawtooth");

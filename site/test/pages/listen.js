@@ -1,12 +1,5 @@
 // This presses Play, and reports what came out.
-const notesWanted = 8, leadStarts = [];
-
-// Only the lead has a square wave.
-const start = OscillatorNode.prototype.start;
-OscillatorNode.prototype.start = function (when) {
-  if (this.type === "square") leadStarts.push(when);
-  start.call(this, when);
-};
+const notesWanted = 8;
 
 // How strongly a MIDI note sounds in a stretch of samples.
 function strength(samples, note) {
@@ -27,9 +20,9 @@ function loudest(samples, low, high) {
 async function listen() {
   const button = await until(() => document.querySelector("button.play"));
   button.click();
-  await until(() => leadStarts.length >= notesWanted);
+  await until(() => leadTones().length >= notesWanted);
   const samples = (await context.startRendering()).getChannelData(0);
-  return leadStarts.slice(0, notesWanted).map(time => {
+  return leadTones().slice(0, notesWanted).map(({ time }) => {
     const stretch = samples.subarray((time + 0.03) * rate, (time + 0.23) * rate);
     const peak = Math.max(...stretch.map(Math.abs));
     return { time, peak, lead: loudest(stretch, 62, 84), bass: loudest(stretch, 33, 52) };

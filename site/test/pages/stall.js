@@ -1,17 +1,10 @@
 // This presses Play, and keeps the page busy as beats fall due. It reports how long each bass
 // note had to wait for its turn, once it was scheduled.
-const beatMs = 60000 / 126, delays = [];
-
-// Only the bass has a sawtooth wave, until the tune is finished.
-const start = OscillatorNode.prototype.start;
-OscillatorNode.prototype.start = function (when) {
-  if (this.type === "sawtooth") delays.push(when - context.lastRead);
-  start.call(this, when);
-};
+const beatMs = 60000 / 126;
 
 async function beats(count) {
-  const wanted = delays.length + count;
-  await until(() => delays.length >= wanted);
+  const wanted = bassTones().length + count;
+  await until(() => bassTones().length >= wanted);
 }
 
 // The stall begins after the tick that's halfway through this beat, which makes no sound.
@@ -31,5 +24,5 @@ report(async () => {
     await beats(3);
   }
 
-  return delays;
+  return bassTones().map(tone => tone.delay);
 });

@@ -1,5 +1,7 @@
 import test_tabs { css, open_tab }
-import ./helpers { amber, click_all, crest, drawn_at, lime, teal, violet }
+import ./helpers {
+  amber, click_all, crest, drawn_at, lime, load_board, open_number, saved_layout, teal, violet,
+}
 
 with test_tabs
 
@@ -48,6 +50,15 @@ test "a tile in the tray can't be slid, and is laid in the first gap" {
   expect tab.count(css(".laid")) == 2 and tab.count(css(".slot.is-laid")) == 2
 }
 
+test "a tile that no gap holds is laid over another, which goes to the tray in the same step" {
+  tab = open_tab("/")
+  load_board(tab, "late-riser", "0cd-0-0kd-0")
+  click_all(tab, ["Teal tile", "Lay down"])
+  expect saved_layout(tab, "late-riser") == "0-0ad-0kd-0"
+  tab.click("Undo")
+  expect saved_layout(tab, "late-riser") == "0cd-0-0kd-0"
+}
+
 test "clearing the board is one step, which can be undone and redone" {
   tab = open_tab("/")
   click_all(tab, ["Teal tile", "Lay down", "Clear"])
@@ -68,6 +79,32 @@ test "a hint mends one tile and says which, and hints can finish the tune" {
   expect tab.is_visible("That’s a tune!") and tab.is_disabled("Hint")
   tab.click("Undo")
   expect tab.is_visible("4 beats to fill")
+}
+
+test "four hints finish Medium 37 at par" {
+  tab = open_tab("/")
+  open_number(tab, "Medium", "37")
+  for tiles in ["0-0ah-0-0", "0-0ah-0-2ed", "1ke-0ah-0-2ed", "1ke-0ah-0pg-2ed"] {
+    tab.click("Hint")
+    expect saved_layout(tab, "medium-37") == tiles
+  }
+
+  expect tab.is_visible("That’s a tune!") and tab.is_visible("Flipped 2, par 2")
+}
+
+test "five hints mend a muddled Hard 37, from left to right" {
+  tab = open_tab("/")
+  load_board(tab, "hard-37", "1ab-0gg-0qa-0ug-1la")
+  expect tab.is_visible("10 things to mend")
+  for tiles in [
+    "0aa-0gg-0qa-0ug-1la", "0aa-1gc-0qa-0ug-1la", "0aa-1gc-0qa-0ug-0lg", "0aa-1gc-2qg-0ug-0lg",
+    "0aa-1gc-2qg-2uh-0lg",
+  ] {
+    tab.click("Hint")
+    expect saved_layout(tab, "hard-37") == tiles
+  }
+
+  expect tab.is_visible("That’s a tune!") and tab.is_visible("Flipped 3, par 3")
 }
 
 test "hints alone can finish the biggest puzzle" {

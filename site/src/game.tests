@@ -18,6 +18,16 @@ test "a reload brings back the puzzle, and each puzzle keeps its own board" {
   expect crest(tab, amber) == flipped and drawn_at(tab, amber) == (4, 5)
 }
 
+test "choosing the puzzle that's open stops the playing, but keeps the selection and Undo" {
+  tab = open_tab("/")
+  click_all(tab, ["Lime tile", "Lay down", "Play"])
+  expect saved_layout(tab, "first-light") == "1ee-2-0af-1if" and tab.is_visible("Stop")
+  open_puzzle(tab, "First Light")
+  expect tab.is_visible("Play") and tab.texts(css(".chosen")) == ["Lime tile"]
+  tab.click("Undo")
+  expect saved_layout(tab, "first-light") == "1ee-2-0af-1"
+}
+
 test "a puzzle with fewer tiles can be opened while the last tile of a big one is sounding" {
   tab = open_tab("/")
   open_puzzle(tab, "The Notebook")

@@ -51,6 +51,22 @@ test "a tile that's dragged below the board goes back to the tray" {
   expect tab.count(css(".laid")) == 1 and tab.count(css(".carried")) == 0
 }
 
+test "a tile that's let go on the lake stays at the foot of the sky, but not one that's below it" {
+  tab = open_tab("/")
+  for (over, tiles) in [("#lake", "1ea-2-0af-1"), (".tools", "1-2-0af-1")] {
+    (held, below) = (tab.bounding_box("Amber tile at bar 2, beat 1"), tab.bounding_box(css(over)))
+    x = held.x + held.width / 2.0
+    stroke(
+      tab,
+      :mouse,
+      :on_screen(x, held.y + held.height / 2.0),
+      :on_screen(x, below.y + below.height / 2.0),
+    )
+    expect saved_layout(tab, "first-light") == tiles
+    wait(1s)
+  }
+}
+
 test "Escape abandons a drag, and puts back the tile that it had displaced" {
   tab = open_tab("/")
   carry(tab, "Teal tile", 2.0, 0.5)

@@ -110,3 +110,12 @@ test "a notice goes by itself, or when it's dismissed, and a newer one has its f
   click_all(tab, ["Undo", "Hint", "Dismiss"])
   expect showing(tab) == []
 }
+
+test "a refusal outlasts selecting a tile and a key that does nothing, but not Mute" {
+  tab = open_tab("/")
+  click_all(tab, ["Lower", "Lower", "Lower", "Upside down", "Teal tile"])
+  tab.press("s")
+  expect showing(tab) == ["The Amber tile has no room to turn. Slide it higher first."]
+  tab.click("Mute")
+  expect showing(tab) == []
+}

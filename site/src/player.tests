@@ -1,7 +1,8 @@
 import random
 import test_tabs { css, open_tab, wait }
 import ./helpers {
-  Device, QuietSpeaker, click_all, every_key, finish_first_puzzle, load_board, percent_of, stroke,
+  Device, QuietSpeaker, click_all, every_key, finish_first_puzzle, load_board, open_puzzle,
+  percent_of, stroke,
 }
 import ./model { Tune, modeled }
 import ./puzzle/catalog { puzzles }
@@ -153,6 +154,15 @@ test "Mute cuts off what's sounding" {
   tab = open_tab("/")
   click_all(tab, ["Play", "Mute"])
   expect Speaker.hush.calls.size == 1
+}
+
+test "Mute lasts from one puzzle to the next, but not through a reload" {
+  tab = open_tab("/")
+  tab.click("Mute")
+  open_puzzle(tab, "Night Sky")
+  expect tab.attribute("Mute", "aria-pressed") == "true"
+  tab.reload()
+  expect tab.texts(css("h2")) == ["Night Sky"] and tab.attribute("Mute", "aria-pressed") == "false"
 }
 
 test "the original can be heard whatever is on the board, and the firefly doesn't mislead" {

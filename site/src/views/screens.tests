@@ -309,3 +309,25 @@ test "on each screen, the refusal of a number is in sight" {
   expect is_within(tab.bounding_box(css(".trail p")), tab.bounding_box(css("dialog")))
   expect not tab.overflows_horizontally(css("dialog"))
 }
+
+fn is_right_of(box: BoundingBox, other: BoundingBox) -> Bool { box.x >= other.x + other.width }
+
+fn is_below(box: BoundingBox, other: BoundingBox) -> Bool { box.y >= other.y + other.height }
+
+test "the tools are beside the sky on a screen that's at least 560 wide and under 512 high" {
+  (width, height, are_beside) =
+    each((560, 511, true), (960, 511, true), (559, 511, false), (560, 512, false))
+  tab = first_visit(:finger, width, height)
+  (backward, sky) = (tab.bounding_box("Backward"), sky_of(tab).box)
+  expect is_right_of(backward, sky) == are_beside and is_below(backward, sky) == not are_beside
+}
+
+test "from 960 wide the rules are beside the sky, and on a narrower screen they follow the verdict" {
+  tab = first_visit(:finger, 960, 600)
+  expect tab.texts(css(".summary")) == ["8 beats to fill, 2 things to mend"]
+  expect is_right_of(tab.bounding_box(css(".rules")), sky_of(tab).box)
+  expect is_below(tab.bounding_box(css(".summary")), tab.bounding_box(css(".rules")))
+  tab.resize(959, 600)
+  expect is_below(tab.bounding_box(css(".summary")), tab.bounding_box(css(".tray")))
+  expect is_below(tab.bounding_box(css(".rules")), tab.bounding_box(css(".summary")))
+}

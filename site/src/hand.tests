@@ -1,8 +1,8 @@
 import test_tabs { BrowserTab, css, open_blank_tab, open_tab, wait }
 import ./helpers {
   Device, amber, click_all, crest, drawn_at, every_key, finish_first_puzzle, first_visit, in_sky,
-  let_go, lime, load_board, middle_of, move_to, open_puzzle, press_at, saved_layout, stroke, teal,
-  violet,
+  let_go, lime, load_board, middle_of, move_to, open_on, open_puzzle, press_at, saved_layout,
+  stroke, teal, violet,
 }
 
 with test_tabs
@@ -161,6 +161,15 @@ test "a finger can carry a tile off the board and back again" {
   move_to(tab, :finger, in_sky(tab, 10.0, 2.0))
   let_go(tab, :finger)
   expect drawn_at(tab, amber) == (8, 2)
+}
+
+test "on a sideways phone, a tile is dragged down to the tray and up again" {
+  tab = open_on(:sideways, "first-light", "1ee-2-0af-1")
+  stroke(tab, :finger, :on("Amber tile at bar 2, beat 1", 9.0, 9.0), :on("Amber tile", 9.0, 9.0))
+  expect tab.is_visible("12 beats to fill")
+  sky = tab.bounding_box(css("#sky"))
+  stroke(tab, :finger, :on("Amber tile", 9.0, 9.0), :on(css("#sky"), sky.width * 0.77, 50.0))
+  expect tab.is_visible("Amber tile at bar 4, beat 1")
 }
 
 test "a click or a tap on a laid tile's outline selects it, and doesn't take it off the board" {

@@ -49,6 +49,9 @@ pub const teal = 1
 pub const violet = 2
 pub const lime = 3
 
+// A layout of The Notebook, which has the most beats and the most tiles, with nine things to mend.
+pub const nine_faults = "2uf-1og-1de-0ra-1je-1lf-0ae"
+
 // Makes the tune that the first puzzle was cut from.
 pub fn finish_first_puzzle(tab: BrowserTab) {
   click_all(tab, ["Backward", "Lime tile", "Backward", "Lay down", "Lower"])
@@ -116,6 +119,40 @@ pub fn first_visit(device: Device, width: Int = 1280, height: Int = 800) -> Brow
   tab.resize(width, height)
   tab.visit("/")
   tab
+}
+
+// A desk's screen, and a phone's held either way.
+pub table Screen | width: Int | height: Int {
+  desk           | 1280       | 800
+  upright        | 360        | 700
+  sideways       | 800        | 380
+}
+
+pub fn Screen.box(self) -> BoundingBox {
+  BoundingBox { x: 0.0, y: 0.0, width: F64(@width), height: F64(@height) }
+}
+
+pub fn open_on(screen: Screen, id: Str, tiles: Str) -> BrowserTab {
+  tab = first_visit(:mouse, screen.width, screen.height)
+  load_board(tab, id, tiles)
+
+  // Marks take a moment to grow.
+  wait(400ms)
+  tab
+}
+
+// Half a pixel is allowed for rounding.
+pub fn is_within(inner: BoundingBox, outer: BoundingBox) -> Bool {
+  inner.x >= outer.x - 0.5
+    and inner.y >= outer.y - 0.5
+    and inner.x + inner.width <= outer.x + outer.width + 0.5
+    and inner.y + inner.height <= outer.y + outer.height + 0.5
+}
+
+pub fn expect_dialog_fits(tab: BrowserTab) {
+  wait(1s)
+  frame = tab.bounding_box(css("dialog"))
+  expect tab.bounding_boxes(css("dialog :is(button, .keys)")).all(box => is_within(box, frame))
 }
 
 // A point to press, in pixels from a top left corner. One that's on an element follows it, is

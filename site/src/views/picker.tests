@@ -1,5 +1,8 @@
-import test_tabs { css, open_tab }
-import ../helpers { QuietSpeaker, load_notes, open_list, open_number, tallies, untouched }
+import test_tabs { css, open_tab, wait }
+import ../helpers {
+  QuietSpeaker, Screen, expect_dialog_fits, is_within, load_notes, open_list, open_number, open_on,
+  tallies, untouched,
+}
 import ../model
 import ../puzzle/helpers as boards
 import ../puzzle/notebook { Entry }
@@ -68,4 +71,19 @@ test "anything but a whole number in range is refused, and the open puzzle stays
     tab.click("Close")
     expect tab.texts(css("h2")) == ["Medium 37"] and tab.count(css(".laid")) == 1
   }
+}
+
+test "on each screen, the refusal of a number is in sight" {
+  screen = each(Screen.all)
+  tab = open_on(screen, "first-light", "1ee-2-0af-1")
+  open_number(tab, "Hard", "0")
+  wait(1s)
+  expect is_within(tab.bounding_box(css(".trail p")), tab.bounding_box(css("dialog")))
+  expect not tab.overflows_horizontally(css("dialog"))
+}
+
+test "the list of puzzles fits a desk's screen" {
+  tab = open_tab("/")
+  open_list(tab)
+  expect_dialog_fits(tab)
 }

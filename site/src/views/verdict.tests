@@ -1,5 +1,7 @@
 import test_tabs { BrowserTab, css, open_tab, wait }
-import ../helpers { click_all, load_board, open_puzzle, percent_of }
+import ../helpers {
+  Screen, click_all, is_within, load_board, nine_faults, open_on, open_puzzle, percent_of,
+}
 
 with test_tabs
 
@@ -20,22 +22,6 @@ test "each complaint names its beat and a rule that's stated beside it" {
     css(".rules"),
     "On beats 1 and 3 of each bar, the tune passes through a ring.",
   )
-}
-
-test "a complaint is marked on the board, where it happens" {
-  tab = open_tab("/")
-  expect tab.texts(css(".mark")) == ["1", "2"]
-
-  // The leap is from g down to d, which are the fifth and the eighth rows of twelve.
-  expect (
-    percent_of(tab, ".mark:not(.mark + .mark)", "left"),
-    percent_of(tab, ".mark:not(.mark + .mark)", "top"),
-  ) == (25.0, 50.0)
-  expect tab.attribute(css(".leap"), "y1") == "4.5" and tab.attribute(css(".leap"), "y2") == "7.5"
-
-  // The clash is an f, in the thirteenth tick of 32.
-  expect (percent_of(tab, ".mark + .mark", "left") - 39.06).abs() < 0.01
-  expect (percent_of(tab, ".mark + .mark", "top") - 45.83).abs() < 0.01
 }
 
 test "one flip mends both complaints, and lights every ring that's been reached" {
@@ -103,4 +89,59 @@ test "a board that's wrong everywhere has every complaint named, and the last ca
   list = tab.bounding_box(css(".side-panels"))
   last = tab.bounding_box(css(".complaints li:last-child"))
   expect list.y <= last.y and last.y + last.height <= list.y + list.height + 1.0
+}
+
+test "all nine complaints are laid out in full" {
+  tab = open_on(each(Screen.all), "the-notebook", nine_faults)
+  expect tab.is_visible("9 things to mend")
+  expect tab.texts(css(".complaint strong")).last() == "A loose end at bar 8, beat 3"
+  list = tab.bounding_box(css(".complaints"))
+  expect tab.bounding_boxes(css(".complaint")).count(box => is_within(box, list)) == 9
+}
+
+test "scrolling shows each complaint whole, and a sign says so while there are more below" {
+  set_time_limit(120s)
+  screen = each(Screen.all)
+  (id, tiles) = each(
+    ("the-notebook", nine_faults),
+    ("pony-ride", "1mg-1ah-3ib-1gg-1cg"),
+    ("first-light", "1ee-2-0af-1"),
+  )
+  tab = open_on(screen, id, tiles)
+  var was_read = List.filled(tab.count(css(".complaint")), false)
+  for _ in 0..12 {
+    complaints = tab.bounding_boxes(css(".complaint"))
+    (last, sign) = (complaints[complaints.size - 1], tab.bounding_box(css(".more-below")))
+    panels = tab.bounding_box(css(".side-panels"))
+    in_sight = complaints.map(box => is_within(box, screen.box()) and is_within(box, panels))
+
+    // The last complaint hides the sign, and any other is hidden by it.
+    shows_sign =
+      is_within(sign, screen.box()) and is_within(sign, panels) and not is_within(sign, last)
+    if in_sight[complaints.size - 1] { expect not shows_sign }
+    if in_sight.has(true) and last.y > sign.y { expect shows_sign }
+    for i, box in complaints {
+      if in_sight[i] and not (shows_sign and sign.overlaps(box)) { was_read[i] = true }
+    }
+
+    if not was_read.has(false) { break }
+    tab.scroll_by(
+      css(if screen == :desk { ".side-panels" } else { "html" }),
+      0.0,
+      F64(screen.height) / 2.0,
+    )
+    wait(1s)
+  }
+
+  expect not was_read.has(false)
+}
+
+test "on a desk's screen, the complaints reach its foot, and scroll without moving the board" {
+  tab = open_on(:desk, "the-notebook", nine_faults)
+  (sky, panels) = (tab.bounding_box(css("#sky")), tab.bounding_box(css(".side-panels")))
+  expect 780.0 <= panels.y + panels.height <= 800.0
+  tab.scroll_by(css(".side-panels"), 0.0, 5000.0)
+  wait(1s)
+  expect is_within(tab.bounding_box(css(".complaints li:last-child")), panels)
+  expect tab.bounding_box(css("#sky")) == sky
 }

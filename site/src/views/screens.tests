@@ -1,4 +1,4 @@
-// What can be seen on a desk's screen, and on a phone's held either way.
+// Whether the board and its buttons fit each size of screen, and where they go.
 import test_tabs { BoundingBox, BrowserTab, css, open_blank_tab, open_tab, wait }
 import ../helpers {
   Device, Screen, choose_easy, click_all, first_visit, is_within, load_board, nine_faults, open_on,
@@ -34,34 +34,14 @@ fn expect_all_in_sight(tab: BrowserTab, screen: Screen, tile_count: Int) {
     expect is_within(box, screen.box()) and box.width >= 24.0 and box.height >= 24.0
     expect not boxes[..i].any(other => other.overlaps(box))
   }
-}
 
-test "on a phone that's held sideways, the sky, the tools, the tray and Play are all in sight" {
-  expect_all_in_sight(open_on(:sideways, "the-notebook", nine_faults), :sideways, 7)
-}
-
-test "on a narrow phone, a new player sees the sky, the tools, the tray and Play" {
-  tab = first_visit(:finger, Screen.upright.width, Screen.upright.height)
-  expect_all_in_sight(tab, :upright, 4)
-  tab.tap("Backward")
-  expect tab.has_text(css(".coach"), "Drag the other tiles")
-  expect_all_in_sight(tab, :upright, 4)
-  load_board(tab, "the-notebook", "0-0-0-0-0-0-0")
-  expect_all_in_sight(tab, :upright, 7)
-}
-
-test "every puzzle fits a phone that's held either way, as it opens and when it's full" {
-  set_time_limit(120s)
-  screen = each(Screen.upright, Screen.sideways)
-  tab = first_visit(each(Device.all), screen.width, screen.height)
-  for played in modeled {
-    for laid in [played.opening_board(), boards.jumbled(played, 0)] {
-      load_board(tab, played.id, layout.of(laid))
-      expect_all_in_sight(tab, screen, played.deal.size)
-      expect screen == :upright or is_within(tab.bounding_box(css(".summary")), screen.box())
-      expect not tab.overflows_horizontally(css("html, .tools button, .board-tools"))
-    }
+  bar = tab.bounding_boxes(css("h2, .flip-count, .puzzle-bar button, #sky"))
+  for i, box in bar {
+    expect is_within(box, screen.box()) and not bar[..i].any(other => other.overlaps(box))
   }
+
+  expect screen == :upright or is_within(tab.bounding_box(css(".summary")), screen.box())
+  expect not tab.overflows_horizontally(css("html, .tools button, .board-tools, .scorecard"))
 }
 
 test "on a sideways phone, a notice covers neither the tray nor the tools" {
@@ -73,12 +53,23 @@ test "on a sideways phone, a notice covers neither the tray nor the tools" {
   expect not tab.bounding_boxes(css(".tray, .tools")).any(box => box.overlaps(notice))
 }
 
-test "with a touch screen's bigger buttons, nothing spills over the side of a screen or a button" {
-  tab = first_visit(:finger)
-  for screen in Screen.all {
-    tab.resize(screen.width, screen.height)
-    expect is_within(tab.bounding_box("Play"), screen.box())
-    expect not tab.overflows_horizontally(css("html, .tools button, .board-tools"))
+test "every puzzle fits every screen, as it opens and when it's full" {
+  set_time_limit(120s)
+  screen = each(Screen.all)
+  tab = first_visit(each(Device.all), screen.width, screen.height)
+  var tried = modeled.flat_map(played => {
+    [played.opening_board(), boards.jumbled(played, 0)].map(laid => (played.id, layout.of(laid)))
+  })
+
+  // The first of these has the coach's second piece of advice.
+  tried += [
+    ("first-light", "0ee-2-0af-1"),
+    ("the-notebook", "0-0-0-0-0-0-0"),
+    ("the-notebook", nine_faults),
+  ]
+  for (id, tiles) in tried {
+    load_board(tab, id, tiles)
+    expect_all_in_sight(tab, screen, model.puzzle_of(id).deal.size)
   }
 }
 
@@ -98,13 +89,6 @@ test "each trail's most crowded puzzle fits every screen, with its count of flip
     for screen in Screen.all {
       tab.resize(screen.width, screen.height)
       expect_all_in_sight(tab, screen, crowded.deal.size)
-      bar = tab.bounding_boxes(css("h2, .flip-count, .puzzle-bar button, #sky"))
-      for i, box in bar {
-        expect is_within(box, screen.box()) and not bar[..i].any(other => other.overlaps(box))
-      }
-
-      expect screen == :upright or is_within(tab.bounding_box(css(".summary")), screen.box())
-      expect not tab.overflows_horizontally(css("html, .tools button, .board-tools, .scorecard"))
     }
   }
 }

@@ -48,6 +48,15 @@ test "on a narrow phone, the next tile can be dragged from the tray while a hint
   expect saved_layout(tab, "easy-1") == "0ae-0ee-0-0" and scrolled(tab) == 0.0
 }
 
+test "pressing again doesn't pile notices over a phone's tools, and the next move clears the last" {
+  tab = first_visit(:mouse, 360, 700)
+  load_board(tab, "first-light", "1ec-2-0af-1")
+  click_all(tab, ["Upside down", "Upside down", "Upside down"])
+  expect tab.count(css(notice)) == 1
+  tab.click("Higher")
+  expect tab.count(css(notice)) == 0 and saved_layout(tab, "first-light") == "1ed-2-0af-1"
+}
+
 test "three quick hints leave only the newest notice" {
   tab = first_visit(:finger, 360, 700)
   open_number(tab, "Hard", "37")
@@ -63,6 +72,7 @@ test "whatever a notice says, it's alone and in sight, and covers nothing that's
     (Device.finger, 568, 320),
     (Device.finger, 667, 375),
     (Device.finger, 800, 380),
+    (Device.mouse, 800, 380),
     (Device.mouse, 1280, 800),
   )
 
@@ -76,7 +86,8 @@ test "whatever a notice says, it's alone and in sight, and covers nothing that's
   load_board(tab, id, tiles)
   tab.press_in(name, "enter")
   for (key, said) in [
-    ("u", "no room"), ("u", "no room"), ("h", "fits"), ("h", "fits"), ("h", "fits"),
+    ("u", "no room"), ("u", "no room"), ("h", "fits like this"), ("h", "fits like this"),
+    ("h", "fits like this"),
   ] {
     scroll_page(tab, -5000.0)
     tab.press(key)

@@ -109,13 +109,3 @@ test "a tile with no room stays as it is, and turns once the notice's advice is 
   click_all(tab, [remedy, "Upside down"])
   expect saved_layout(tab, id) == after
 }
-
-test "pressing again doesn't pile notices over a phone's tools, and the next move clears the last" {
-  tab = open_tab("/")
-  tab.resize(360, 700)
-  load_board(tab, "first-light", "1ec-2-0af-1")
-  click_all(tab, ["Upside down", "Upside down", "Upside down"])
-  expect tab.count(css(".toast")) == 1
-  tab.click("Higher")
-  expect tab.count(css(".toast")) == 0 and saved_layout(tab, "first-light") == "1ed-2-0af-1"
-}

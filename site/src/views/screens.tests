@@ -1,7 +1,7 @@
 // Whether the board and its buttons fit each size of screen, and where they go.
 import test_tabs { BoundingBox, BrowserTab, css, open_blank_tab, open_tab, wait }
 import ../helpers {
-  Device, Screen, choose_easy, click_all, first_visit, is_within, load_board, nine_faults, open_on,
+  Device, Screen, choose_easy, click_all, first_visit, is_within, load_board, nine_faults,
   open_puzzle, saved_layout, sky_of, tap_all,
 }
 import ../model { modeled }
@@ -42,15 +42,6 @@ fn expect_all_in_sight(tab: BrowserTab, screen: Screen, tile_count: Int) {
 
   expect screen == :upright or is_within(tab.bounding_box(css(".summary")), screen.box())
   expect not tab.overflows_horizontally(css("html, .tools button, .board-tools, .scorecard"))
-}
-
-test "on a sideways phone, a notice covers neither the tray nor the tools" {
-  tab = open_on(:sideways, "the-notebook", nine_faults)
-  tab.click("Hint")
-  wait(1s)
-  notice = tab.bounding_box(css(".toast"))
-  expect tab.has_text(css(".toast"), "fits like this") and is_within(notice, Screen.sideways.box())
-  expect not tab.bounding_boxes(css(".tray, .tools")).any(box => box.overlaps(notice))
 }
 
 test "every puzzle fits every screen, as it opens and when it's full" {

@@ -1,7 +1,10 @@
-// What the page makes of a save that has been damaged.
+// What the page saves, what two tabs share, and what it makes of an older or a damaged save.
 import json
-import test_tabs { BrowserTab, TabStorageArea, css, open_tab }
-import ./helpers { QuietSpeaker, open_list, open_puzzle, save_key, tallies, untouched }
+import test_tabs { BrowserTab, TabStorageArea, css, open_blank_tab, open_tab }
+import ./helpers {
+  QuietSpeaker, amber, click_all, crest, drawn_at, finish_first_puzzle, load_board, open_list,
+  open_puzzle, save_key, saved_layout, tallies, untouched,
+}
 import ./puzzle/helpers as boards
 import ./puzzle/layout
 import ./puzzle/notebook { Notebook }
@@ -20,6 +23,94 @@ fn open_with(area: TabStorageArea, save: Str?, address: Str = "/") -> BrowserTab
   tab.store(area, save_key, save)
   tab.visit(address)
   tab
+}
+
+test "a reload brings back the puzzle, and each puzzle keeps its own board" {
+  tab = open_tab("/")
+  click_all(tab, ["Backward", "Higher", "Higher", "Undo"])
+  flipped = crest(tab, amber)
+  open_puzzle(tab, "Pony Ride")
+  expect tab.is_disabled("Undo") and tab.count(css(".laid")) == 0
+  tab.click("Lay down")
+  tab.reload()
+  expect tab.is_visible("Puzzle 5 of 12") and tab.count(css(".laid")) == 1
+  open_puzzle(tab, "First Light")
+  expect crest(tab, amber) == flipped and drawn_at(tab, amber) == (4, 5)
+}
+
+test "a board that's reached by Undo or Redo is the one that's saved" {
+  tab = open_tab("/")
+  click_all(tab, ["Higher", "Higher", "Undo", "Undo"])
+  expect saved_layout(tab, "first-light") == "1ee-2-0af-1"
+  tab.click("Redo")
+  expect saved_layout(tab, "first-light") == "1ef-2-0af-1"
+}
+
+test "the game goes on when nothing can be saved" {
+  tab = open_blank_tab()
+  tab.set_storage_full(true)
+  tab.visit("/")
+  finish_first_puzzle(tab)
+  expect tab.is_visible("That’s a tune!")
+}
+
+test "a tune stays found after the board is cleared, and another tab's play doesn't erase it" {
+  (tab, other) = (open_tab("/"), open_tab("/"))
+  finish_first_puzzle(tab)
+  tab.click("Clear")
+  other.click("Higher")
+  expect other.count(css(".laid")) == 2
+  tab.reload()
+  tab.click("Puzzle 1 of 12")
+  expect tab.is_visible("First Light, original found")
+  expect tab.is_visible("Night Sky, not yet solved")
+}
+
+test "two tabs that are played by turns pool their tunes, and the board changed last is kept" {
+  set_time_limit(120s)
+  (tab, other) = (open_tab("/"), open_tab("/"))
+  for label in ["Backward", "Lime tile", "Backward", "Lay down", "Lower", "Teal tile"] {
+    tab.click(label)
+    other.click(label)
+  }
+
+  tab.click("Upside down")
+  for label in ["Lay down", "Lower"] {
+    tab.click(label)
+    other.click(label)
+  }
+
+  for each_tab in [tab, other] {
+    expect each_tab.is_visible("You’ve made 2 tunes from these tiles")
+  }
+
+  expect tab.has_text(css(".accepted"), "rebuilt the original")
+  expect other.has_text(css(".accepted"), "it’s your own")
+  tab.reload()
+  expect tab.has_text(css(".accepted"), "it’s your own")
+}
+
+test "two tabs that play a trail by turns pool their progress, and neither loses the other's star" {
+  (tab, other) = (open_tab("/"), open_tab("/"))
+  load_board(tab, "easy-12", "0ab-0oh-0ec-1if")
+  load_board(other, "easy-12", "0ab-0oh-3kg-1ec")
+  for each_tab in each([tab, other], [other, tab]) { each_tab.click("Lower") }
+  for each_tab in [tab, other] {
+    expect each_tab.count(css(".tune")) == 1 and each_tab.is_visible("Tune 1, at par")
+    expect tallies(each_tab) == ["1 solved, 1 star", untouched, untouched]
+  }
+}
+
+test "a save in the default area is carried on from, and is left as it was" {
+  older = `{"last_played":"night-sky","entries":{"night-sky":{"working":"0ad-0-0-0","tunes":[]},"first-light":{"working":"0-0-0-0","tunes":["0ee-0md-0af-0id"]}}}`
+  tab = open_blank_tab()
+  tab.store(:local, save_key, older)
+  tab.visit("/")
+  tab.click("Higher")
+  tab.reload()
+  expect saved_layout(tab, "night-sky") == "0ae-0-0-0" and tab.stored(:local, save_key) == older
+  tab.click("Puzzle 4 of 12")
+  expect tab.is_visible("First Light, original found")
 }
 
 test "one damaged entry loses nothing else, and the next move mends the save" {
@@ -66,6 +157,9 @@ test "a save that isn't JSON is reported, but a first visit and text that means 
   expect tab.is_visible(warning) == (save == "not JSON")
   expect tab.texts(css("h2")) == ["First Light"]
   expect tab.count(css(".laid")) == 2 and tab.count(css(".tune")) == 0
+  open_list(tab)
+  expect tab.is_visible("First Light, not yet solved")
+  tab.click("Close")
   tab.click("Higher")
   tab.reload()
   expect not tab.is_visible(warning)

@@ -67,14 +67,3 @@ test "a trail's tune is saved as a sound file, at its own tempo" {
   // It's twice through 24 beats at 136 to the minute, and then a second and a half.
   expect (F64(tab.downloads()[0].body.size - 44) / 88200.0 - 22.68).abs() < 0.01
 }
-
-test "two tabs that play a trail by turns pool their progress, and neither loses the other's star" {
-  (tab, other) = (open_tab("/"), open_tab("/"))
-  load_board(tab, "easy-12", "0ab-0oh-0ec-1if")
-  load_board(other, "easy-12", "0ab-0oh-3kg-1ec")
-  for each_tab in each([tab, other], [other, tab]) { each_tab.click("Lower") }
-  for each_tab in [tab, other] {
-    expect each_tab.count(css(".tune")) == 1 and each_tab.is_visible("Tune 1, at par")
-    expect tallies(each_tab) == ["1 solved, 1 star", untouched, untouched]
-  }
-}

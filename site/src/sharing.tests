@@ -1,7 +1,9 @@
 import math { tau }
 import test_tabs { becomes_true, css, open_tab }
-import ./helpers { finish_first_puzzle, load_board, open_puzzle }
+import ./helpers { finish_first_puzzle, load_board, open_puzzle, tallies, untouched }
 import ./model
+import ./puzzle/helpers as boards
+import ./trails/atlas
 
 with test_tabs
 
@@ -41,6 +43,26 @@ test "a link that's cut short, made up or breaks a rule is turned away" {
   )
   expect tab.is_visible("That link doesn’t hold a whole tune. It may have been cut short.")
   expect tab.count(css("dialog")) == 0 and tab.count(css(".laid")) == 2
+}
+
+test "a trail's link offers a friend the tune, and earns them nothing" {
+  tiles = layout.of(boards.at_par(atlas.puzzle_at(:hard, 37)))
+  tab = open_tab("/")
+  load_board(tab, "hard-37", tiles)
+  tab.click("Copy link")
+  expect (tab.copied() else "").ends_with("/?puzzle=hard-37&tiles={tiles}")
+
+  friend = open_tab("/?puzzle=hard-37&tiles={tiles}", browser: "friend")
+  expect friend.has_text(css("dialog"), "“Hard 37”") and friend.is_visible("Listen")
+  friend.click("Make my own")
+  expect friend.texts(css("h2")) == ["Hard 37"] and friend.count(css(".laid, .tune")) == 0
+  expect tallies(friend) == [untouched, untouched, untouched]
+
+  for id in ["hard-0", "hard-1000", "hard-037"] {
+    friend.visit("/?puzzle={id}&tiles={tiles}")
+    expect friend.is_visible("That link doesn’t hold a whole tune. It may have been cut short.")
+    expect friend.count(css("dialog")) == 0
+  }
 }
 
 fn samples_of(file: [u8]) -> List<F64> {
@@ -106,6 +128,18 @@ test "a waltz of flipped tiles is saved as it was made, in its own minor key and
 
     expect loudest == tune.notes().map(note => note.1)
   }
+}
+
+test "a trail's tune is saved as a sound file, at its own tempo" {
+  set_time_limit(120s)
+  tab = open_tab("/")
+  load_board(tab, "hard-37", layout.of(boards.at_par(atlas.puzzle_at(:hard, 37))))
+  tab.click("Save sound")
+  expect becomes_true(60s, () => tab.downloads().size == 1)
+  expect tab.downloads()[0].name == "hard-37.wav"
+
+  // It's twice through 24 beats at 136 to the minute, and then a second and a half.
+  expect (F64(tab.downloads()[0].body.size - 44) / 88200.0 - 22.68).abs() < 0.01
 }
 
 // People keep links and saves like these. If a puzzle's tiles have to change, give it a new id.

@@ -1,7 +1,11 @@
 import test_tabs { css, open_tab }
 import ../helpers {
-  click_all, drawn_at, finish_first_puzzle, load_board, save_key, saved_layout, teal,
+  click_all, drawn_at, finish_by_hints, finish_first_puzzle, load_board, load_notes, save_key,
+  saved_layout, teal,
 }
+import ../puzzle/catalog { puzzles }
+import ../puzzle/helpers as boards
+import ../puzzle/notebook { Notebook }
 
 with test_tabs
 
@@ -80,4 +84,30 @@ test "a tune over par is celebrated and collected, and the same notes at par the
   expect tab.has_text(css(".accepted"), "You’ve finished at par, and earned the star.")
   expect tab.count(css(".tune")) == 1 and tab.is_visible("Tune 1, at par")
   expect not tab.has_text(css("main"), "original") and not tab.has_text(css("main"), "a star")
+}
+
+test "Next puzzle goes round from 999, and skips what's solved" {
+  tab = open_tab("/")
+  load_notes(tab, Notebook { ..boards.solved_on(:easy, [1, 2, 4]), last_played: "easy-999" })
+  for name in ["Easy 3", "Easy 5"] {
+    finish_by_hints(tab)
+    tab.click("Next puzzle")
+    expect tab.texts(css("h2")) == [name]
+  }
+}
+
+test "the last puzzle of a trail offers no next one" {
+  set_time_limit(120s)
+  tab = open_tab("/")
+  load_notes(tab, boards.solved_on(:easy, List.filled_by(999, i => i + 1)))
+  expect tab.is_visible("That’s a tune!") and not tab.is_visible("Next puzzle")
+}
+
+test "once the twelve are all solved, Next puzzle leads to the Easy trail" {
+  var notes = Notebook {}
+  for played in puzzles { notes.write_down(played, played.original_board()) }
+  tab = open_tab("/")
+  load_notes(tab, notes)
+  tab.click("Next puzzle")
+  expect tab.texts(css("h2")) == ["Easy 1"]
 }

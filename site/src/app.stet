@@ -2,10 +2,10 @@ import icons { Icon }
 import widgets/shortcuts
 import widgets/toasts
 import widgets/tooltips
+import ./catalog/twelve
 import ./commands
 import ./game
 import ./hand
-import ./puzzle/catalog
 import ./scrolling
 import ./sharing
 import ./sound/speaker { BrowserSpeaker, Speaker }
@@ -68,7 +68,7 @@ view Masthead() {
     <button on.click={@is_picking = true}>
       <Icon name={icons.layout_grid}/>
       match game.place {
-        :twelve(index) => "Puzzle {index + 1} of {catalog.puzzles.size}"
+        :twelve(index) => "Puzzle {index + 1} of {twelve.puzzles.size}"
         :trail(_, _) => "{game.puzzle.name}"
       }
     </button>

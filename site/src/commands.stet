@@ -1,12 +1,12 @@
 // One list of commands feeds the buttons and the keys, so that they can't disagree.
 import widgets/shortcuts
+import ./catalog/catalog { Place }
 import ./game
 import ./hand
 import ./music/scale { highest_pitch, lowest_pitch }
 import ./notice
 import ./player
 import ./puzzle/board { Board }
-import ./puzzle/catalog { Place }
 import ./puzzle/hints
 import ./words
 

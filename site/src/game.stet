@@ -2,9 +2,9 @@
 import storage
 import extra/undo
 import widgets/toasts
+import ./catalog/catalog { Place }
 import ./music/tile { Flip }
 import ./puzzle/board { Board, Piece, Spot }
-import ./puzzle/catalog { Place }
 import ./puzzle/flips
 import ./puzzle/hints { Hint }
 import ./puzzle/layout

@@ -1,6 +1,7 @@
 // A slow, plain version of the game, written from README.md. It shares no code with the real one,
 // and takes only each puzzle's written notes from the catalog.
-import ./puzzle/catalog { puzzles }
+import ./catalog/catalog
+import ./catalog/twelve { puzzles }
 import ./puzzle/puzzle { Puzzle }
 
 // How a puzzle is meant to be judged and played. `bar` is in beats, `join` is in steps, and `home`

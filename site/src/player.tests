@@ -1,11 +1,11 @@
 import random
 import test_tabs { css, open_tab, wait }
+import ./catalog/twelve { puzzles }
 import ./helpers {
   Device, QuietSpeaker, click_all, every_key, finish_first_puzzle, load_board, open_puzzle,
   percent_of, stroke,
 }
 import ./model { Tune, modeled }
-import ./puzzle/catalog { puzzles }
 import ./puzzle/helpers as boards
 import ./puzzle/layout
 import ./sound/score { Instrument, Tone }

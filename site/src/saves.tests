@@ -5,11 +5,11 @@ import ./helpers {
   QuietSpeaker, amber, click_all, crest, drawn_at, finish_first_puzzle, load_board, open_list,
   open_puzzle, save_key, saved_layout, tallies, untouched,
 }
-import ./puzzle/helpers as boards
 import ./puzzle/layout
 import ./puzzle/notebook { Notebook }
 import ./sound/speaker { Speaker }
 import ./trails/atlas
+import ./trails/helpers as trails
 
 with test_tabs, Speaker = QuietSpeaker {}
 
@@ -133,7 +133,7 @@ test "one damaged entry loses nothing else, and the next move mends the save" {
 
 test "a damaged entry for a trail puzzle loses no other star" {
   save = `{"entries":{"first-light":{"tunes":["0ee-0md-0af-0id"]},"medium-2":{"tunes":["TILES"]},"easy-1":{"tunes":7}}}`
-  tiles = layout.of(boards.at_par(atlas.puzzle_at(:medium, 2)))
+  tiles = layout.of(trails.at_par(atlas.puzzle_at(:medium, 2)))
   tab = open_with(each(areas), save.replace("TILES", tiles))
   expect tab.is_visible(warning) and tallies(tab) == [untouched, "1 solved, 1 star", untouched]
   open_list(tab)

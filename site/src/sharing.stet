@@ -2,10 +2,10 @@
 import browser
 import router
 import widgets/toasts
+import ./catalog/catalog { Place }
 import ./game
 import ./player
 import ./puzzle/board { Board }
-import ./puzzle/catalog { Place }
 import ./puzzle/layout
 import ./puzzle/rules
 import ./sound/recording

@@ -2,8 +2,8 @@ import math { tau }
 import test_tabs { becomes_true, css, open_tab }
 import ./helpers { finish_first_puzzle, load_board, open_puzzle, tallies, untouched }
 import ./model
-import ./puzzle/helpers as boards
 import ./trails/atlas
+import ./trails/helpers as trails
 
 with test_tabs
 
@@ -46,7 +46,7 @@ test "a link that's cut short, made up or breaks a rule is turned away" {
 }
 
 test "a trail's link offers a friend the tune, and earns them nothing" {
-  tiles = layout.of(boards.at_par(atlas.puzzle_at(:hard, 37)))
+  tiles = layout.of(trails.at_par(atlas.puzzle_at(:hard, 37)))
   tab = open_tab("/")
   load_board(tab, "hard-37", tiles)
   tab.click("Copy link")
@@ -133,7 +133,7 @@ test "a waltz of flipped tiles is saved as it was made, in its own minor key and
 test "a trail's tune is saved as a sound file, at its own tempo" {
   set_time_limit(120s)
   tab = open_tab("/")
-  load_board(tab, "hard-37", layout.of(boards.at_par(atlas.puzzle_at(:hard, 37))))
+  load_board(tab, "hard-37", layout.of(trails.at_par(atlas.puzzle_at(:hard, 37))))
   tab.click("Save sound")
   expect becomes_true(60s, () => tab.downloads().size == 1)
   expect tab.downloads()[0].name == "hard-37.wav"

@@ -1,5 +1,5 @@
+import ./catalog/twelve { puzzles }
 import ./model
-import ./puzzle/catalog { puzzles }
 import ./puzzle/helpers { jumbled }
 import ./puzzle/layout
 

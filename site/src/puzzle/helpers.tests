@@ -1,11 +1,7 @@
 import random
 import ../music/notation
 import ../music/tile { every_pose }
-import ../trails/atlas
-import ../trails/trail { Trail }
 import ./board { Board, Spot }
-import ./notebook { Notebook }
-import ./par
 import ./puzzle { Puzzle }
 
 // A board with these tiles in its tray.
@@ -43,21 +39,4 @@ pub fn jumbled(played: Puzzle, seed: u64, gaps: Int = 0) -> Board {
   rng.shuffle(edit order)
   for index in order[..gaps] { laid.take_back(index) }
   laid
-}
-
-// A tune of a trail puzzle that earns its star.
-pub fn at_par(played: Puzzle) -> Board {
-  :par(stated) = played.star_for else panic("only a trail puzzle has a par")
-  par.tune_within(played.rulebook(), played.empty_board(), stated) else panic("par can be met")
-}
-
-// A notebook in which these numbers of a trail have been finished at par.
-pub fn solved_on(walked: Trail, numbers: [Int]) -> Notebook {
-  var notes = Notebook {}
-  for number in numbers {
-    played = atlas.puzzle_at(walked, number)
-    notes.write_down(played, at_par(played))
-  }
-
-  notes
 }

@@ -1,5 +1,5 @@
+import ../catalog/twelve { puzzles }
 import ../model
-import ./catalog { puzzles }
 import ./helpers { jumbled, tray_of }
 import ./layout
 import ./moves

@@ -1,4 +1,4 @@
-import ./catalog { puzzles }
+import ../catalog/twelve { puzzles }
 import ./moves
 
 test "the first puzzle's opening is written as expected" {

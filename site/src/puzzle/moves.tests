@@ -1,8 +1,5 @@
 import ../model { modeled }
 import ../music/tile { every_pose }
-import ../trails/atlas
-import ../trails/trail { Trail }
-import ./catalog
 import ./helpers { jumbled, laid_out, starts, tray_of }
 import ./layout
 
@@ -143,17 +140,6 @@ test "every tile turns as the model's does, in every pose and at every height" {
         expect (obstacle == :too_low) == (obstacle is not none and obstacles[at..].has(none))
         expect (obstacle == :too_high) == (obstacle is not none and obstacles[..at].has(none))
       }
-    }
-  }
-}
-
-// The claim about when a turn is refused takes this for granted.
-test "in every puzzle, each tile's notes touch the top and the bottom of its frame" {
-  walked = each(Trail.all)
-  for played in catalog.puzzles + List.filled_by(999, i => atlas.puzzle_at(walked, i + 1)) {
-    for piece in played.empty_board().pieces {
-      steps = piece.tile.notes.map(note => note.step)
-      expect steps.min() == 0 and steps.max() == piece.tile.height
     }
   }
 }

@@ -163,9 +163,3 @@ pub fn Notebook.standing(self, played: Puzzle) -> Standing {
   if tunes.is_empty() { return :unsolved }
   if tunes.any(tune => played.earns_star(tune)) { :starred } else { :solved }
 }
-
-// The place of the next puzzle that has no tune yet, going round to the start if need be.
-pub fn Notebook.next_unsolved(self, puzzles: [Puzzle], after: Int) -> Int? {
-  others = List.filled_by(puzzles.size - 1, i => (after + 1 + i) % puzzles.size)
-  others.first_where(index => @standing(puzzles[index]) == :unsolved)
-}

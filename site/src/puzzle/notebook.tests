@@ -1,27 +1,13 @@
-import ../trails/atlas
+import ../catalog/catalog
+import ../catalog/twelve { puzzles }
 import ./board { Spot }
-import ./catalog { puzzles }
-
-fn with_solved(indexes: [Int]) -> Notebook {
-  var notes = Notebook {}
-  for index in indexes {
-    notes.write_down(puzzles[index], puzzles[index].original_board())
-  }
-
-  notes
-}
-
-test "the next puzzle skips those that are solved, and goes round to the start" {
-  expect with_solved([0, 1, 2]).next_unsolved(puzzles, 0) == 3
-  expect with_solved([0, 11]).next_unsolved(puzzles, 11) == 1
-  expect with_solved(List.filled_by(12, i => i)).next_unsolved(puzzles, 4) is none
-}
 
 test "a flip that changes nothing that's heard makes no new tune" {
   // One of this puzzle's tiles is two notes of equal length, so flipping it both ways undoes
   // itself.
   late_riser = puzzles[2]
-  var notes = with_solved([2]), same_sound = late_riser.original_board()
+  var notes = Notebook {}, same_sound = late_riser.original_board()
+  notes.write_down(late_riser, same_sound)
   same_sound.flip(2, :backward)
   same_sound.flip(2, :upside_down)
   notes.write_down(late_riser, same_sound)
@@ -50,7 +36,7 @@ table Attempt           | tiles: Str {
 }
 
 fn after(attempts: [Attempt]) -> Notebook {
-  played = atlas.puzzle_at(:easy, 12)
+  played = catalog.at(:trail(:easy, 12))
   var notes = Notebook {}
   for attempt in attempts {
     notes.write_down(played, layout.read_board(played, attempt.tiles) else panic("bad layout"))
@@ -60,7 +46,7 @@ fn after(attempts: [Attempt]) -> Notebook {
 }
 
 test "par earns the star though the same notes were collected before, and they keep their place" {
-  played = atlas.puzzle_at(:easy, 12)
+  played = catalog.at(:trail(:easy, 12))
   expect after([:same_over_par, :other_over_par]).standing(played) == :solved
   notes = after([:same_over_par, :other_over_par, :at_par])
   expect notes.standing(played) == :starred
@@ -71,7 +57,7 @@ test "par earns the star though the same notes were collected before, and they k
 test "in any order of play, only par earns the star, and each tune is shown once" (
   attempts: List<Attempt>,
 ) {
-  (played, notes) = (atlas.puzzle_at(:easy, 12), after(attempts))
+  (played, notes) = (catalog.at(:trail(:easy, 12)), after(attempts))
   was_made = [attempts.has(:at_par) or attempts.has(:same_over_par), attempts.has(:other_over_par)]
   expect notes.collection(played).size == was_made.count(made => made)
   expect (notes.standing(played) == :unsolved) == not was_made.has(true)

@@ -1,5 +1,5 @@
+import ../catalog/twelve { puzzles }
 import ../model
-import ./catalog { puzzles }
 import ./census { Census, take_census }
 import ./helpers { tray_of }
 import ./layout

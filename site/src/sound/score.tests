@@ -1,4 +1,4 @@
-import ../puzzle/catalog { puzzles }
+import ../catalog/twelve { puzzles }
 import ../puzzle/helpers { jumbled }
 
 // Each sound of one instrument in a puzzle's original tune, as its tick, pitch and length.

@@ -1,7 +1,7 @@
 // These go through all 2,997 puzzles.
 import codec
 import sha256
-import ../puzzle/catalog
+import ../catalog/twelve
 import ../puzzle/census { Shape, shapes_of, take_census }
 import ../puzzle/flips
 import ../puzzle/par
@@ -65,7 +65,7 @@ test "every puzzle's tiles move mostly by a step, over a bass that begins and en
 
 test "however they're flipped, no two tiles of a puzzle are alike, nor two puzzles' sets of them" {
   var seen = Set<List<Shape>>()
-  for tried in catalog.puzzles + Trail.all.flat_map(puzzles_of) {
+  for tried in twelve.puzzles + Trail.all.flat_map(puzzles_of) {
     tiles = tried.phrases.map(phrase => shapes_of(phrase).sorted()[0]).sorted()
     if tried.star_for is :par(_) { expect Set.of(tiles).size == tiles.size }
     seen.add(tiles)

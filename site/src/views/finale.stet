@@ -1,10 +1,10 @@
 // What the player sees once they've made a tune.
 import icons { Icon }
+import ../catalog/progress
 import ../commands
 import ../game
 import ../player
 import ../sharing
-import ../trails/progress
 import ./ridge { Skyline }
 
 pub view Congratulations() {

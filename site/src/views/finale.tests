@@ -1,11 +1,11 @@
 import test_tabs { css, open_tab }
+import ../catalog/twelve { puzzles }
 import ../helpers {
   click_all, drawn_at, finish_by_hints, finish_first_puzzle, load_board, load_notes, save_key,
   saved_layout, teal,
 }
-import ../puzzle/catalog { puzzles }
-import ../puzzle/helpers as boards
 import ../puzzle/notebook { Notebook }
+import ../trails/helpers as trails
 
 with test_tabs
 
@@ -88,7 +88,7 @@ test "a tune over par is celebrated and collected, and the same notes at par the
 
 test "Next puzzle goes round from 999, and skips what's solved" {
   tab = open_tab("/")
-  load_notes(tab, Notebook { ..boards.solved_on(:easy, [1, 2, 4]), last_played: "easy-999" })
+  load_notes(tab, Notebook { ..trails.solved_on(:easy, [1, 2, 4]), last_played: "easy-999" })
   for name in ["Easy 3", "Easy 5"] {
     finish_by_hints(tab)
     tab.click("Next puzzle")
@@ -99,7 +99,7 @@ test "Next puzzle goes round from 999, and skips what's solved" {
 test "the last puzzle of a trail offers no next one" {
   set_time_limit(120s)
   tab = open_tab("/")
-  load_notes(tab, boards.solved_on(:easy, List.filled_by(999, i => i + 1)))
+  load_notes(tab, trails.solved_on(:easy, List.filled_by(999, i => i + 1)))
   expect tab.is_visible("That’s a tune!") and not tab.is_visible("Next puzzle")
 }
 

@@ -1,12 +1,13 @@
 // The list of puzzles, with how far the player has got in each.
 import icons { Icon }
 import widgets/dialog
+import ../catalog/catalog { Place }
+import ../catalog/progress
+import ../catalog/twelve { puzzles }
 import ../commands
 import ../game
-import ../puzzle/catalog { Place, puzzles }
 import ../puzzle/notebook { Standing }
 import ../puzzle/puzzle { Chapter, Puzzle }
-import ../trails/progress
 import ../trails/trail { Trail, read_number, trail_length }
 import ../words
 import ./ridge { Skyline }

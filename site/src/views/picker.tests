@@ -4,9 +4,9 @@ import ../helpers {
   tallies, untouched,
 }
 import ../model
-import ../puzzle/helpers as boards
 import ../puzzle/notebook { Entry }
 import ../sound/speaker { Speaker }
+import ../trails/helpers as trails
 
 with test_tabs, Speaker = QuietSpeaker {}
 
@@ -38,7 +38,7 @@ test "on a first visit the trails are open, and Hard starts at 1 under the rules
 }
 
 test "a trail shows its progress, and opens at its lowest unsolved number" {
-  var notes = boards.solved_on(:easy, [1, 2, 4])
+  var notes = trails.solved_on(:easy, [1, 2, 4])
   notes.entries["easy-12"] = Entry { tunes: ["0aa-0oh-3kg-1ec", "0aa-0ec-2gb-1kc"] }
   tab = open_tab("/")
   load_notes(tab, notes)

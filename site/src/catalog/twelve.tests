@@ -1,8 +1,8 @@
 import ../model
-import ./board { Spot }
-import ./helpers { starts }
-import ./layout
-import ./rules
+import ../puzzle/board { Spot }
+import ../puzzle/helpers { starts }
+import ../puzzle/layout
+import ../puzzle/rules
 
 test "each puzzle's tiles fill its bars, and the tune that they came from is accepted" {
   tried = puzzles[each(0..puzzles.size)]
@@ -28,23 +28,6 @@ test "each phrase is dealt once, out of order, and no puzzle opens solved" {
   order = tried.deal.map(dealt => dealt.phrase)
   expect order.sorted() == List.filled_by(tried.phrases.size, i => i) and order != order.sorted()
   expect not rules.is_accepted(tried.rulebook(), tried.opening_board())
-}
-
-test "each puzzle is found by its own id" {
-  for index, listed in puzzles { expect find(listed.id) == Place.twelve(index) }
-  expect find("nowhere") is none
-}
-
-test "each trail puzzle is found by its own id, and by no other spelling" {
-  for walked in Trail.all {
-    for number in 1..=999 {
-      expect find(at(:trail(walked, number)).id) == Place.trail(walked, number)
-    }
-  }
-
-  for id in ["hard-0", "hard-1000", "hard-037", "hard-+37", "hard--3", "Hard-37", "hard-", "hard"] {
-    expect find(id) is none
-  }
 }
 
 test "the first puzzle opens with two tiles laid, and one flip mends the second" {

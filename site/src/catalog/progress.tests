@@ -1,5 +1,5 @@
-import ../puzzle/helpers { at_par, solved_on }
 import ../puzzle/notebook { Entry }
+import ../trails/helpers { at_par, solved_on }
 
 test "a trail opens at its lowest unsolved number, whatever has been done on the others" {
   notes = solved_on(:easy, [1, 2, 4])
@@ -19,6 +19,21 @@ test "a trail that's all solved opens at 1, and has no next puzzle" {
   expect trailhead(notes, :easy) == :trail(:easy, 1)
   expect next_place(notes, :trail(:easy, 500)) is none
   expect tally(notes, :easy) == Tally { solved: 999, stars: 999 }
+}
+
+fn with_solved(indexes: [Int]) -> Notebook {
+  var notes = Notebook {}
+  for index in indexes {
+    notes.write_down(puzzles[index], puzzles[index].original_board())
+  }
+
+  notes
+}
+
+test "the next of the twelve skips those that are solved, and goes round to the start" {
+  expect next_of_twelve(with_solved([0, 1, 2]), 0) == 3
+  expect next_of_twelve(with_solved([0, 11]), 11) == 1
+  expect next_of_twelve(with_solved(List.filled_by(12, i => i)), 4) is none
 }
 
 test "the twelve lead to the Easy trail, but only once they're all solved" {

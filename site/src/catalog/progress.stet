@@ -1,8 +1,9 @@
-// How far the player has got along a trail, and where they go next.
-import ../puzzle/catalog { Place, puzzles }
+// How far the player has got, and which puzzle comes next.
 import ../puzzle/notebook { Notebook, Standing }
-import ./atlas
-import ./trail { Number, Trail, trail_length }
+import ../trails/atlas
+import ../trails/trail { Number, Trail, trail_length }
+import ./catalog { Place }
+import ./twelve { puzzles }
 
 fn standing_at(notes: Notebook, walked: Trail, number: Number) -> Standing {
   claim if atlas.puzzle_at(walked, number) returns played {
@@ -48,6 +49,12 @@ fn first_unsolved(notes: Notebook, walked: Trail, low: Int, high: Int) -> Number
   none
 }
 
+// The next of the twelve that has no tune yet, going round to the start if need be.
+fn next_of_twelve(notes: Notebook, after: Int) -> Int? {
+  others = List.filled_by(puzzles.size - 1, i => (after + 1 + i) % puzzles.size)
+  others.first_where(index => notes.standing(puzzles[index]) == :unsolved)
+}
+
 // Where choosing a trail leads.
 pub fn trailhead(notes: Notebook, walked: Trail) -> Place {
   claim result is :trail(same, opened)
@@ -81,7 +88,7 @@ pub fn next_place(notes: Notebook, finished: Place) -> Place? {
 
   match finished {
     :twelve(index) => {
-      next = notes.next_unsolved(puzzles, index) else return trailhead(notes, :easy)
+      next = next_of_twelve(notes, index) else return trailhead(notes, :easy)
       Place.twelve(next)
     }
     :trail(walked, number) => {

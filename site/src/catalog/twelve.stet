@@ -1,13 +1,10 @@
-// The twelve puzzles, in the order that they're offered, and how to find any puzzle. All of the
-// tunes are in the public domain.
+// The twelve puzzles, in the order that they're offered. All of the tunes are in the public domain.
 //
 // Saved games and shared links name a tile by its place in the deal. So a puzzle whose phrases or
 // order of dealing change needs a new id.
 import ../music/scale { MusicalKey }
 import ../music/tile { Pose }
-import ../trails/atlas
-import ../trails/trail { Number, Trail, read_number }
-import ./puzzle { Dealt, Puzzle }
+import ../puzzle/puzzle { Dealt, Puzzle }
 
 fn as_cut(phrase: Int) -> Dealt { Dealt { phrase, pose: Pose {} } }
 
@@ -181,30 +178,3 @@ pub const puzzles: List<Puzzle> = [
     deal: [upside_down(2), backward(4), backward(0), both_ways(3), backward(1)],
   },
 ]
-
-// Where a puzzle is: in the list above, or on a trail.
-pub type Place = twelve(index: Int) | trail(Trail, Number)
-
-pub fn at(place: Place) -> Puzzle {
-  match place {
-    :twelve(index) => puzzles[index]
-    :trail(walked, number) => atlas.puzzle_at(walked, number)
-  }
-}
-
-pub fn find(id: Str) -> Place? {
-  claim if result is some(place) {
-    if at(place) returns found { found.id == id }
-  }
-
-  if puzzles.find_where(candidate => candidate.id == id) is some(index) {
-    return Place.twelve(index)
-  }
-
-  (name, some(digits)) = id.cut('-') else return none
-  (walked, number) = (try Trail.from_name(name), try read_number(digits))
-
-  // A puzzle has just one id, so "hard-037" is refused.
-  if walked.id_of(number) != id { return none }
-  Place.trail(walked, number)
-}

@@ -60,15 +60,13 @@ pub fn run(command: Command) {
   // A tile can be flipped in midair, but anything else would fight the drag.
   if game.is_dragging and command is not :backward | :upside_down { return }
 
-  if command == :upside_down and game.obstacle_to_turning is some(obstacle) {
-    notice.show(:refusal, words.no_room_to_turn(game.selected, obstacle))
-    return
-  }
-
-  if notice.current?.topic == :refusal { notice.dismiss() }
+  notice.dismiss_refusal()
   match command {
-    :backward => game.flip(:backward)
-    :upside_down => game.turn_over()
+    :backward => game.flip_backward()
+    :upside_down => game.turn_upside_down() catch obstacle {
+      notice.show(:refusal, words.no_room_to_turn(game.selected, obstacle))
+      return
+    }
     :higher => game.slide(1)
     :lower => game.slide(-1)
     :earlier => game.shift(:earlier)

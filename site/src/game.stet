@@ -3,7 +3,6 @@ import storage
 import extra/undo
 import widgets/toasts
 import ./catalog/catalog { Place }
-import ./music/tile { Flip }
 import ./puzzle/board { Board, Piece, Spot }
 import ./puzzle/flips
 import ./puzzle/hints { Hint }
@@ -54,12 +53,6 @@ pub live rulebook = @puzzle.rulebook()
 pub live complaints = rules.complaints(@rulebook, @board)
 pub live is_accepted = rules.is_accepted(@rulebook, @board)
 pub live selected_piece: Piece = @board.pieces[@selected]
-
-pub live obstacle_to_turning = if @is_dragging {
-  none
-} else {
-  moves.obstacle_to_turning(@selected_piece)
-}
 
 pub live dealt = @puzzle.empty_board()
 pub live has_par = @puzzle.star_for is :par(_)
@@ -117,14 +110,17 @@ pub fn open(chosen: Place) {
   save()
 }
 
-pub fn flip(how: Flip) { change(next => next.flip(@selected, how)) }
+pub fn flip_backward() { change(next => next.flip_in_frame(@selected, :backward)) }
 
-// A tile in midair has no place to keep, so it turns over inside its frame.
-pub fn turn_over() {
+// Fails with an Obstacle, and changes nothing, if the tile has no room.
+pub fn turn_upside_down() {
   if @is_dragging {
-    flip(:upside_down)
+    // A tile in midair has no place to keep.
+    change(next => next.flip_in_frame(@selected, :upside_down))
+  } else if moves.obstacle_to_turning(@selected_piece) is some(obstacle) {
+    fail obstacle
   } else {
-    change(next => moves.turn_over(edit next, @selected))
+    change(next => moves.turn_about_first_note(edit next, @selected))
   }
 }
 

@@ -21,3 +21,8 @@ pub fn dismiss() {
   show.stop()
   @current = none
 }
+
+// A refusal's advice is out of date at the next command, but a hint's notice stays for its time.
+pub fn dismiss_refusal() {
+  if @current?.topic == :refusal { dismiss() }
+}

@@ -87,6 +87,15 @@ test "a laid tile is heard as it's been turned, and so is the tune that this mak
   expect notes(:lead, after: begun) == [71, 71, 72, 74, 74, 72, 71, 69, 67, 67, 69, 71, 69, 71, 71]
 }
 
+test "a turn that's refused plays nothing" {
+  tab = open_tab("/")
+  load_board(tab, "first-light", "1ec-2-0af-1")
+  tab.click("Upside down")
+  expect tab.has_text(css("body"), "no room")
+  wait(whole_tune)
+  expect Speaker.play.calls.is_empty()
+}
+
 test "letting go anywhere on a laid tile's outline selects the tile, and plays it once" {
   set_time_limit(120s)
   tab = open_tab("/")

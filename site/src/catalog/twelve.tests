@@ -35,7 +35,7 @@ test "the first puzzle opens with two tiles laid, and one flip mends the second"
   var opening = first.opening_board()
   expect starts(opening) == [4, -1, 0, -1]
   expect rules.complaints(first.rulebook(), opening).map(it => it.beat) == [4, 6]
-  opening.flip(0, :backward)
+  opening.flip_in_frame(0, :backward)
   expect rules.complaints(first.rulebook(), opening) == []
 }
 

@@ -19,7 +19,8 @@ pub const every_pose: List<Pose> = [
 ]
 
 // The notes fill a frame that's `beats` wide and `height` steps high. A flip turns them over inside
-// that frame, so a tile that fits somewhere still fits there afterward.
+// that frame, and keeps its size. On the board, Upside down moves the frame too, and so it may find
+// no room.
 pub type Tile {
   pub readonly notes: List<Note>,
   pub readonly beats: Size,

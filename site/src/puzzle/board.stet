@@ -81,7 +81,8 @@ pub fn Board.take_back(edit self, index: Int) {
   @pieces[index].spot = none
 }
 
-pub fn Board.flip(edit self, index: Int, flip: Flip) {
+// Flips a tile and leaves its frame where it is.
+pub fn Board.flip_in_frame(edit self, index: Int, flip: Flip) {
   require 0 <= index < @pieces.size
   claim @pieces[index].tile == (old @pieces[index].tile).flipped(flip)
   claim every i, was in old @pieces {
@@ -104,11 +105,11 @@ spec fn after_flip(board: Board, index: Int, flip: Flip) -> Board {
   require 0 <= index < board.pieces.size
 
   var after = board
-  after.flip(index, flip)
+  after.flip_in_frame(index, flip)
   after
 }
 
-// This is the flip inside a frame. `moves.turn_over` is the player's other one, with its own proof.
+// `moves.turn_about_first_note` has a proof like this of its own.
 pub proof fn flipping_twice_restores_the_board(board: Board, index: Int, flip: Flip) {
   require 0 <= index < board.pieces.size
   claim after_flip(after_flip(board, index, flip), index, flip) == board

@@ -34,8 +34,8 @@ test "a flipped tile is heard as it's judged" {
   // Backward this is g d c--, and upside down it's then c f g--.
   var board = tray_of(["e-", "c--dg-"])
   board.lay(1, Spot { beat: 1, floor: -2 })
-  board.flip(1, :backward)
-  board.flip(1, :upside_down)
+  board.flip_in_frame(1, :backward)
+  board.flip_in_frame(1, :upside_down)
   heard = board.melody().map(note => (note.tick, note.pitch, note.length))
   expect heard == [(2, -2, 2), (4, 1, 1), (5, 2, 3)]
   expect List.filled_by(8, tick => board.pitch_at(tick) else -9) == [-9, -9, -2, -2, 1, 2, 2, 2]

@@ -57,7 +57,7 @@ test "in every puzzle, one hint finishes a tune that's one tile short" {
   // One tile is spoiled, so one hint has to be enough, wherever it is.
   for spoiled in 0..known.pieces.size {
     var arranged = copy known
-    arranged.flip(spoiled, :backward)
+    arranged.flip_in_frame(spoiled, :backward)
     arranged.take_back(spoiled)
     hint = next(played.rulebook(), arranged) else panic("there's a gap to fill")
     hint.apply(edit arranged)

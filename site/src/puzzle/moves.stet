@@ -213,8 +213,8 @@ pub fn obstacle_to_turning(piece: Piece) -> Obstacle? {
   none
 }
 
-// Turns a tile upside down. A laid one turns about its first note, and only if it has room.
-pub fn turn_over(edit board: Board, index: Int) {
+// Turns a tile upside down, if it has room. One in the tray has no pitch to keep, and always has.
+pub fn turn_about_first_note(edit board: Board, index: Int) {
   require 0 <= index < board.pieces.size
   spec was = old board.pieces[index]
   spec has_turned = obstacle_to_turning(was) is none
@@ -240,7 +240,7 @@ pub fn turn_over(edit board: Board, index: Int) {
 
   piece = copy board.pieces[index]
   if obstacle_to_turning(piece) is not none { return }
-  board.flip(index, :upside_down)
+  board.flip_in_frame(index, :upside_down)
   slide(edit board, index, rise_on_turning(piece.tile))
 }
 
@@ -248,7 +248,7 @@ spec fn turned_over(board: Board, index: Int) -> Board {
   require 0 <= index < board.pieces.size
 
   var after = board
-  turn_over(edit after, index)
+  turn_about_first_note(edit after, index)
   after
 }
 

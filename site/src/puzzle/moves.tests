@@ -96,7 +96,7 @@ test "a laid tile turns about its first note, and may reach the very edge of the
     ("f-A-", [3, 8].list()),
   )
   var board = laid_out([phrase])
-  turn_over(edit board, 0)
+  turn_about_first_note(edit board, 0)
   expect pitches(board) == turned
 }
 
@@ -105,13 +105,13 @@ test "a laid tile with no room to turn is left as it was" {
     each(("c-g-", Obstacle.too_low), ("a-d-", Obstacle.too_high), ("e-D-", Obstacle.too_tall))
   var board = laid_out([phrase])
   expect obstacle_to_turning(board.pieces[0]) == obstacle
-  turn_over(edit board, 0)
+  turn_about_first_note(edit board, 0)
   expect board == laid_out([phrase])
 }
 
 test "a tile in the tray turns over however tall it is, and stays there" {
   var board = tray_of(["G-D-"])
-  turn_over(edit board, 0)
+  turn_about_first_note(edit board, 0)
   expect board.pieces[0].tile.notes.map(note => note.step) == [11, 0] and starts(board) == [-1]
 }
 
@@ -129,9 +129,9 @@ test "every tile turns as the model's does, in every pose and at every height" {
         expect (obstacles.last() == some(none)) == (before.turned(index) is not none)
 
         var turned = copy board
-        turn_over(edit turned, index)
+        turn_about_first_note(edit turned, index)
         expect model.read_tune(played.id, layout.of(turned)) == (before.turned(index) else before)
-        turn_over(edit turned, index)
+        turn_about_first_note(edit turned, index)
         expect turned == board
       }
 

@@ -8,8 +8,8 @@ test "a flip that changes nothing that's heard makes no new tune" {
   late_riser = puzzles[2]
   var notes = Notebook {}, same_sound = late_riser.original_board()
   notes.write_down(late_riser, same_sound)
-  same_sound.flip(2, :backward)
-  same_sound.flip(2, :upside_down)
+  same_sound.flip_in_frame(2, :backward)
+  same_sound.flip_in_frame(2, :upside_down)
   notes.write_down(late_riser, same_sound)
   expect notes.tunes(late_riser).size == 1 and notes.working_board(late_riser) == same_sound
 }
@@ -17,7 +17,7 @@ test "a flip that changes nothing that's heard makes no new tune" {
 test "another ending makes a new tune, and only the original's sound earns the star" {
   first = puzzles[0]
   var notes = Notebook {}, own = first.original_board()
-  own.flip(1, :upside_down)
+  own.flip_in_frame(1, :upside_down)
   own.lay(1, Spot { beat: 12, floor: 1 })
   notes.write_down(first, own)
   expect notes.tunes(first) == [own] and notes.standing(first) == :solved

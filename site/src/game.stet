@@ -5,10 +5,10 @@ import widgets/toasts
 import ./catalog/catalog { Place }
 import ./puzzle/board { Board, Piece, Spot }
 import ./puzzle/flips
-import ./puzzle/hints { Hint }
 import ./puzzle/layout
 import ./puzzle/moves { Direction }
 import ./puzzle/notebook { Notebook }
+import ./puzzle/placing { Placing }
 import ./puzzle/rules
 import ./puzzle/salvage { read_save }
 
@@ -140,7 +140,7 @@ pub fn clear() {
 
 pub fn replace_board(arranged: Board) { change(next => next = arranged) }
 
-pub fn follow(hint: Hint) {
+pub fn follow(hint: Placing) {
   select(hint.index)
   change(next => hint.apply(edit next))
 }

@@ -2,10 +2,10 @@
 // fit for its trail, and that puzzle's par. That can take thousands of tries, which is too slow for
 // the page.
 import parallel
-import /site/src/music/scale
 import /site/src/music/tile { Tile, every_pose }
 import /site/src/puzzle/board { Board }
-import /site/src/puzzle/par { Placing }
+import /site/src/puzzle/par
+import /site/src/puzzle/placing { Frontier, Placing, placings_at }
 import /site/src/puzzle/rules { Rulebook }
 import /site/src/trails/composer
 import /site/src/trails/trail { Number, Trail, trail_length }
@@ -31,24 +31,21 @@ fn is_repeat(placing: Placing, dealt: Board) -> Bool {
   every_pose.first_where(pose => laid.in_pose(pose).notes == laid.notes) != placing.pose
 }
 
-// Which tiles have been laid, as a bit for each, and where the melody has got to.
-data Stage { used: Int, last_pitch: Int? }
-
 // This can count too many, since two orders of tiles may happen to give the same notes.
 fn count_tunes(rulebook: Rulebook, dealt: Board) -> Int {
-  var ways_to = List.filled(dealt.beats, Map<Stage, Int>()), total = 0
-  ways_to[0][Stage { used: 0, last_pitch: none }] = 1
+  var ways_to = List.filled(dealt.beats, Map<Frontier, Int>()), total = 0
+  ways_to[0][Frontier {}] = 1
   for beat in 0..dealt.beats {
     reached = copy ways_to[beat]
     if reached.size == 0 { continue }
-    for next in par.placings_at(rulebook, dealt, beat) {
+    for next in placings_at(rulebook, dealt, beat) {
       if is_repeat(next, dealt) { continue }
-      for stage, ways in reached {
-        used = stage.used | (1 << next.index)
-        if used == stage.used or not next.joins(rulebook, stage.last_pitch) { continue }
-        if next.end < dealt.beats {
-          ways_to[next.end].get_or_insert(Stage { used, last_pitch: next.last_pitch }, 0) += ways
-        } else if not rulebook.ends_at_home or scale.is_home(next.last_pitch) {
+      for from, ways in reached {
+        if not from.admits(rulebook, next) { continue }
+        further = from.after(next)
+        if further.beat < dealt.beats {
+          ways_to[further.beat].get_or_insert(further, 0) += ways
+        } else if further.ends_well(rulebook) {
           total += ways
         }
       }

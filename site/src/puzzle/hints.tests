@@ -1,5 +1,7 @@
 import ../catalog/twelve { puzzles }
 import ../model
+import ../music/tile { every_pose }
+import ./board { Spot }
 import ./helpers { jumbled, tray_of }
 import ./layout
 import ./moves

@@ -32,20 +32,7 @@ view Page() {
   <div class="page dark" on.keydown={press_key(event)}>
     <Masthead/>
     <main id="workbench" class="workbench" style.min-height="{scrolling.least_height}px">
-      <div class="play-area" key={game.puzzle.id}>
-        <div class="puzzle-bar">
-          <hgroup class="puzzle-title">
-            <h2>{game.puzzle.name}</h2>
-            if not game.puzzle.clue.is_empty() { <p>{game.puzzle.clue}</p> }
-          </hgroup>
-          if game.puzzle.star_for is :par(par) { <Scorecard par={par}/> }
-          <BoardTools/>
-        </div>
-        <Stage/>
-        <Coach/>
-        <TileTools/>
-        <Tray/>
-      </div>
+      <PlayArea key={game.puzzle.id}/>
       <aside class="side-panels">
         <RuleList/>
         <Verdict/>
@@ -54,7 +41,27 @@ view Page() {
     </main>
     if sharing.gift is some(tune) { <Gift tune={tune}/> }
     <tooltips.Tooltips/>
-    <toasts.ToastList class="notices"/>
+    <toasts.ToastList/>
+  </div>
+}
+
+view PlayArea() {
+  // The coach keeps its room until the puzzle is left, so that the buttons below never move.
+  var is_coached = help.has_advice
+
+  <div class="play-area" class.coached={@is_coached}>
+    <div class="puzzle-bar">
+      <hgroup class="puzzle-title">
+        <h2>{game.puzzle.name}</h2>
+        if not game.puzzle.clue.is_empty() { <p>{game.puzzle.clue}</p> }
+      </hgroup>
+      if game.puzzle.star_for is :par(par) { <Scorecard par={par}/> }
+      <BoardTools/>
+    </div>
+    <Stage/>
+    if @is_coached { <Coach/> }
+    <TileTools/>
+    <Tray/>
   </div>
 }
 

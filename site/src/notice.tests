@@ -8,7 +8,7 @@ import ./sound/speaker { Speaker }
 
 with test_tabs, Speaker = QuietSpeaker {}
 
-const notice = ".toast"
+const notice = ".notice"
 
 fn showing(tab: BrowserTab) -> List<Text> { tab.texts(css("{notice} > span")) }
 

@@ -13,13 +13,3 @@ ul { padding-left: 1.2rem; list-style: disc; }
 b { color: white; }
 
 .keys { display: grid; grid-template-columns: repeat(auto-fill, minmax(13rem, 1fr)); gap: 0.2rem 2rem; }
-
-/* An upright phone, as in style.css. */
-@media (width < 35rem) {
-  .coach-room { font-size: 0.85rem; line-height: 1.25; }
-}
-
-/* A phone that's held sideways, as in style.css. */
-@media (width >= 35rem) and (height < 32rem) {
-  .coach-room { grid-area: coach; font-size: 0.8rem; line-height: 1.25; }
-}

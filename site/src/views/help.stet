@@ -21,12 +21,11 @@ live advice: Advice? = if game.place != :twelve(0)
   Advice.mend
 }
 
-// Talks the player through the first puzzle, until they've solved it. It keeps room for its longest
-// advice until the puzzle is left, so that the buttons below never move.
-pub view Coach() {
-  var has_room = @advice is not none
+pub live has_advice = @advice is not none
 
-  if not @has_room { return }
+// Talks the player through the first puzzle, until they've solved it. It always takes up the room
+// of its longest advice.
+pub view Coach() {
   <div class="coach-room">
     for said in Advice.all {
       <p class={if said == @advice { "coach" } else { "unsaid" }}>

@@ -30,10 +30,3 @@
 .beat.strong { font-weight: 700; color: #ffe9a8; }
 .beat.now { color: white; text-shadow: 0 0 8px white; scale: 1.35; }
 .bass-note.now { background: linear-gradient(90deg, white, #8fa3ff); box-shadow: 0 0 12px #8fa3ff; }
-
-/* A phone that's held sideways, as in style.css. */
-@media (width >= 35rem) and (height < 32rem) {
-  .lake { padding-bottom: 0; }
-  .bass { height: 1.25rem; }
-  .bass-note { height: 4px; translate: 0 calc(var(--pitch) * -2px); }
-}

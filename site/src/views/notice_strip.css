@@ -1,26 +1,28 @@
 .notice-strip { position: relative; z-index: 1; }
 
 /* It looks like a toast, but is slim enough to fit on the lake. */
-.toast {
+.notice {
   position: absolute;
   inset: 2px 0.25rem auto;
-  gap: 0;
+  display: flex;
+  align-items: center;
   width: fit-content;
   min-height: 2.5rem;
   margin: 0 auto;
   padding: 0 0 0 0.75rem;
-  border-color: #ffe9a873;
+  border: 1px solid #ffe9a873;
+  border-radius: calc(var(--radius) + 4px);
+  background: var(--popover);
+  box-shadow: var(--shadow-md);
   font-size: clamp(0.85rem, 2vw, 1rem);
   line-height: 1.2;
+  animation: rise 0.2s ease-out;
 }
 
-.toast button { flex: none; align-self: stretch; display: grid; place-content: center; width: 2.25rem; min-height: 0; color: var(--muted-foreground); }
+@keyframes rise { from { opacity: 0.4; translate: 0 0.4rem; } }
+
+.notice span { flex: 1; }
+.notice button { flex: none; align-self: stretch; display: grid; place-content: center; width: 2.25rem; min-height: 0; color: var(--muted-foreground); }
 
 /* When the lake has been scrolled away, the foot of the window is below the tray. */
-.toast.adrift { position: fixed; inset: auto 0.75rem 0.75rem; }
-
-/* A phone that's held sideways, as in style.css. */
-@media (width >= 35rem) and (height < 32rem) {
-  .toast { min-height: 2.1rem; padding-left: 0.5rem; font-size: 0.8rem; }
-  .toast button { width: 1.75rem; }
-}
+.notice.adrift { position: fixed; inset: auto 0.75rem 0.75rem; }

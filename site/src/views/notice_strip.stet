@@ -20,7 +20,7 @@ pub view NoticeStrip() {
 
   <div class="notice-strip" role="status">
     if notice.current is some(shown) {
-      <div class="toast" class.adrift={not @is_lake_in_sight}>
+      <div class="notice" class.adrift={not @is_lake_in_sight}>
         <span>{shown.text}</span>
         <button class="plain" aria-label="Dismiss" on.click={notice.dismiss()}>
           <Icon name={icons.x}/>

@@ -28,9 +28,3 @@ h3 small { margin-left: 0.6rem; font-weight: 400; color: #b9bde0; }
 .trail form { display: grid; grid-template-columns: minmax(0, 1fr) auto; gap: 0.4rem; padding: 0.5rem 0.6rem 0.6rem; }
 .trail input { width: 100%; min-width: 0; }
 .trail p { margin: 0.4rem 0.6rem 0; font-size: 0.85rem; color: var(--bad); }
-
-@media (width < 40rem) {
-  .trails { grid-template-columns: minmax(0, 1fr); }
-  .cards { grid-template-columns: repeat(2, minmax(0, 1fr)); }
-  h3 small { display: block; margin: 0; }
-}

@@ -10,9 +10,3 @@
   background: var(--stripes);
   box-shadow: inset 0 0 0 1px #fff9;
 }
-
-/* On a phone, this has only the room that a clue has in the twelve. */
-@media (width < 48rem), (height < 32rem) {
-  .scorecard { justify-content: space-between; gap: 0; margin: 0; font-size: 0.8rem; }
-  .scorecard :global(button) { height: 2rem; min-height: 0; padding-inline: 0.3rem; font-size: inherit; }
-}

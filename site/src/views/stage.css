@@ -167,9 +167,3 @@
 
 /* The stripes outlast the dawn, since the player may go on to try for fewer flips. */
 .tile.flipped { background-image: var(--stripes); }
-
-/* A phone that's held sideways, as in style.css. */
-@media (width >= 35rem) and (height < 32rem) {
-  .stage { --edge: 1rem; grid-area: stage; align-self: start; }
-  .bars { padding-block: 0.1rem 0; }
-}

@@ -39,9 +39,3 @@
   box-shadow: 0 0 0 2px white, 0 0.5rem 1.5rem #000a;
   pointer-events: none;
 }
-
-/* A phone that's held sideways, as in style.css. */
-@media (width >= 35rem) and (height < 32rem) {
-  .tray { grid-area: tray; gap: 0.4rem; padding: 0.35rem; border-radius: 0.6rem; }
-  .slot { --note-size: 5px; height: calc(var(--tile-rows) * var(--row) * 0.4); min-height: 2rem; }
-}

@@ -7,7 +7,11 @@ import ../words
 import ./finale { Congratulations }
 
 pub view Verdict() {
-  <section class="panel" class.accepted={game.is_accepted} aria-label="How it's going">
+  <section
+    class="panel verdict-panel"
+    class.accepted={game.is_accepted}
+    aria-label="How it's going"
+  >
     <p class="summary" role="status">
       {words.summary(rules.empty_beats(game.board), game.complaints.size)}
     </p>
@@ -39,7 +43,7 @@ view ComplaintButton(complaint: Complaint) {
 }
 
 pub view RuleList() {
-  <section class="panel" aria-label="The rules">
+  <section class="panel rules-panel" aria-label="The rules">
     <h3>"Fill every bar, and keep these rules"</h3>
     <ol class="rules">
       for rule in game.rulebook.rules() {

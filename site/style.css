@@ -6,12 +6,33 @@
 :root {
   --radius: 0.6rem;
   --font-heading: "Iowan Old Style", "Palatino Linotype", Palatino, Georgia, serif;
+
+  /* Gold is for stars and glows, straw for what guides the player, and candle for what's lit. */
+  --gold: #ffd966;
+  --gold-glow: #ffd966b0;
+  --gold-haze: #ffd966a0;
+  --straw: #ffe9a8;
+  --straw-dim: #ffe9a8a0;
+  --straw-faint: #ffe9a873;
+  --candle: #fff6d6;
+
+  --night: #0b0d24;
+  --deep-blue: #10143a;
   --panel: #171b3d;
+  --dusk: #4b3a78;
+  --bass-blue: #8fa3ff;
+  --bass-blue-faint: #8fa3ff30;
+  --soft-text: #d7daf5;
+  --faint-text: #b9bde0;
+
   --good: #7fe3b0;
   --bad: #ff6b6b;
+  --on-bad: #2a0b14;
+
   /* These mark a tile that counts as flipped. */
   --stripes: repeating-linear-gradient(135deg, #ffffff60 0 1.5px, transparent 1.5px 7px);
-  background: #0b0d24;
+
+  background: var(--night);
   /* The board holds still as the panels grow and shrink. So the scroll bar doesn't come and go,
      and the browser doesn't scroll to follow a panel. */
   overflow-y: scroll;
@@ -20,11 +41,11 @@
 
 /* It's always night here, so the look's dark grays give way to blues. */
 .dark {
-  --background: #0b0d24;
+  --background: var(--night);
   --secondary: #262c5c;
   --accent: #343b78;
   --muted-foreground: #a9aed6;
-  --card: #171b3d;
+  --card: var(--panel);
   --popover: #1d2249;
   --border: #ffffff22;
 }

@@ -1,4 +1,4 @@
-.coach-room { display: grid; color: #ffe9a8; }
+.coach-room { display: grid; color: var(--straw); }
 .coach, .unsaid { grid-area: 1 / 1; margin: 0; }
 .unsaid { visibility: hidden; }
 .coach-room :global(svg) { display: inline; margin-right: 0.4rem; vertical-align: -0.15em; }
@@ -9,7 +9,7 @@ h2 { margin: 0; }
 h3 { margin-block: 1.25rem 0; }
 .help p, ul { margin-block: 0.75rem 0; }
 ul { padding-left: 1.2rem; list-style: disc; }
-.help p, li { color: #d7daf5; }
+.help p, li { color: var(--soft-text); }
 b { color: white; }
 
 .keys { display: grid; grid-template-columns: repeat(auto-fill, minmax(13rem, 1fr)); gap: 0.2rem 2rem; }

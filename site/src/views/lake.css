@@ -13,7 +13,7 @@
   height: 7px;
   margin: 0 2px;
   border-radius: 4px;
-  background: linear-gradient(90deg, #8fa3ff, #8fa3ff30);
+  background: linear-gradient(90deg, var(--bass-blue), var(--bass-blue-faint));
   translate: 0 calc(var(--pitch) * -4px);
 }
 
@@ -27,6 +27,6 @@
   color: #9aa0d0;
 }
 
-.beat.strong { font-weight: 700; color: #ffe9a8; }
+.beat.strong { font-weight: 700; color: var(--straw); }
 .beat.now { color: white; text-shadow: 0 0 8px white; scale: 1.35; }
-.bass-note.now { background: linear-gradient(90deg, white, #8fa3ff); box-shadow: 0 0 12px #8fa3ff; }
+.bass-note.now { background: linear-gradient(90deg, white, var(--bass-blue)); box-shadow: 0 0 12px var(--bass-blue); }

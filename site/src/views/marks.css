@@ -19,8 +19,8 @@
   translate: -50% -50%;
   border-radius: var(--face);
   background: var(--bad);
-  box-shadow: inset 0 0 0 var(--rim) #2a0b14, 0 0 calc(var(--rim) * 7) calc(var(--rim) / 2) #ff6b6b90;
-  color: #2a0b14;
+  box-shadow: inset 0 0 0 var(--rim) var(--on-bad), 0 0 calc(var(--rim) * 7) calc(var(--rim) / 2) #ff6b6b90;
+  color: var(--on-bad);
   font-size: max(var(--note-size) * 1.25, 10px);
   font-weight: 800;
   line-height: 1;

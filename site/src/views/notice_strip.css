@@ -10,7 +10,7 @@
   min-height: 2.5rem;
   margin: 0 auto;
   padding: 0 0 0 0.75rem;
-  border: 1px solid #ffe9a873;
+  border: 1px solid var(--straw-faint);
   border-radius: calc(var(--radius) + 4px);
   background: var(--popover);
   box-shadow: var(--shadow-md);

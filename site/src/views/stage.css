@@ -6,7 +6,7 @@
   background:
     radial-gradient(1px 1px at 30px 40px, #fff9, transparent) 0 0 / 173px 131px,
     radial-gradient(1.5px 1.5px at 120px 90px, #fff7, transparent) 0 0 / 241px 197px,
-    linear-gradient(#10143a, #232a63 55%, #4b3a78 85%);
+    linear-gradient(var(--deep-blue), #232a63 55%, var(--dusk) 85%);
   box-shadow: 0 0 0 1px #ffffff1a;
   user-select: none;
 }
@@ -88,12 +88,12 @@
   width: calc(var(--note-size) * 2);
   aspect-ratio: 1;
   translate: -50% -50%;
-  border: 1.5px solid #ffe9a873;
+  border: 1.5px solid var(--straw-faint);
   border-radius: 50%;
   transition: box-shadow 0.2s, border-color 0.2s;
 }
 
-.ring.lit { border: 2px solid #fff6d6; box-shadow: 0 0 12px 3px #ffd966b0; }
+.ring.lit { border: 2px solid var(--candle); box-shadow: 0 0 12px 3px var(--gold-glow); }
 
 .house {
   left: 100%;
@@ -102,10 +102,10 @@
   width: var(--edge);
   translate: 0 -50%;
   font-size: min(1.2rem, var(--edge) - 2px);
-  color: #ffe9a8a0;
+  color: var(--straw-dim);
 }
 
-.house.lit { color: #fff6d6; filter: drop-shadow(0 0 5px #ffd966); }
+.house.lit { color: var(--candle); filter: drop-shadow(0 0 5px var(--gold)); }
 
 .playhead {
   position: absolute;
@@ -127,7 +127,7 @@
   translate: -50% -50%;
   border-radius: 50%;
   background: white;
-  box-shadow: 0 0 8px 4px #fff6d6, 0 0 28px 12px #ffd966a0;
+  box-shadow: 0 0 8px 4px var(--candle), 0 0 28px 12px var(--gold-haze);
   pointer-events: none;
   transition: left 0.1s, top 0.1s;
 }

@@ -1,5 +1,5 @@
 strong, small { display: block; }
-small { font-size: 0.85rem; line-height: 1.35; color: #b9bde0; }
+small { font-size: 0.85rem; line-height: 1.35; color: var(--faint-text); }
 
 .summary { grid-area: 1 / 1; margin: 0; font-size: 1.05rem; font-weight: 600; }
 
@@ -38,7 +38,7 @@ small { font-size: 0.85rem; line-height: 1.35; color: #b9bde0; }
   padding: 0.15rem 0.6rem;
   border-radius: 1rem;
   background: var(--bad);
-  color: #2a0b14;
+  color: var(--on-bad);
   font-size: 0.85rem;
   font-weight: 700;
 }
@@ -57,4 +57,4 @@ small { font-size: 0.85rem; line-height: 1.35; color: #b9bde0; }
   font-weight: 800;
 }
 
-.number-badge.broken { background: var(--bad); color: #2a0b14; }
+.number-badge.broken { background: var(--bad); color: var(--on-bad); }

@@ -2,10 +2,10 @@
 // fit for its trail, and that puzzle's par. That can take thousands of tries, which is too slow for
 // the page.
 import parallel
-import /site/src/music/tile { Tile, every_pose }
+import /site/src/music/tile { Pose, Tile, every_pose }
 import /site/src/puzzle/board { Board }
 import /site/src/puzzle/par
-import /site/src/puzzle/placing { Frontier, Placing, placings_at }
+import /site/src/puzzle/placing { Frontier, placings_at }
 import /site/src/puzzle/rules { Rulebook }
 import /site/src/trails/composer
 import /site/src/trails/trail { Number, Trail, trail_length }
@@ -26,20 +26,22 @@ fn has_good_tiles(dealt: Board) -> Bool {
 }
 
 // Of a tile's poses that sound the same, only the first is counted.
-fn is_repeat(placing: Placing, dealt: Board) -> Bool {
-  laid = dealt.pieces[placing.index].tile.in_pose(placing.pose)
-  every_pose.first_where(pose => laid.in_pose(pose).notes == laid.notes) != placing.pose
+fn distinct_poses(dealt: Tile) -> List<Pose> {
+  every_pose.filter(pose => {
+    every_pose.first_where(other => dealt.in_pose(other).notes == dealt.in_pose(pose).notes) == pose
+  })
 }
 
 // This can count too many, since two orders of tiles may happen to give the same notes.
 fn count_tunes(rulebook: Rulebook, dealt: Board) -> Int {
+  poses = dealt.pieces.map(piece => distinct_poses(piece.tile))
   var ways_to = List.filled(dealt.beats, Map<Frontier, Int>()), total = 0
   ways_to[0][Frontier {}] = 1
   for beat in 0..dealt.beats {
     reached = copy ways_to[beat]
     if reached.size == 0 { continue }
     for next in placings_at(rulebook, dealt, beat) {
-      if is_repeat(next, dealt) { continue }
+      if not poses[next.index].has(next.pose) { continue }
       for from, ways in reached {
         if not from.admits(rulebook, next) { continue }
         further = from.after(next)

@@ -1,5 +1,5 @@
 // Opening a puzzle.
-import test_tabs { TabStorageArea, css, open_blank_tab, open_tab, wait }
+import test_tabs { css, open_tab, wait }
 import ./helpers { click_all, open_puzzle, saved_layout }
 
 with test_tabs

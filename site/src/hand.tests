@@ -1,4 +1,4 @@
-import test_tabs { BrowserTab, css, open_blank_tab, open_tab, wait }
+import test_tabs { BrowserTab, css, open_tab, wait }
 import ./helpers {
   Device, amber, click_all, crest, drawn_at, every_key, finish_first_puzzle, first_visit, in_sky,
   let_go, lime, load_board, middle_of, move_to, open_on, open_puzzle, press_at, saved_layout,

@@ -1,5 +1,5 @@
 // Upside down, as it's pressed in the page.
-import test_tabs { BrowserTab, css, open_tab, wait }
+import test_tabs { BrowserTab, css, open_tab }
 import ./helpers {
   QuietSpeaker, amber, click_all, let_go, lime, load_board, move_to, note_pitches, press_at,
   saved_layout, tallies, teal, untouched,

@@ -2,7 +2,7 @@
 // has been cut up, shuffled and flipped.
 import ../music/notation { Phrase }
 import ../music/scale { MusicalKey }
-import ../music/tile { Pose, Tile }
+import ../music/tile { Pose }
 import ./board { Board, Spot }
 import ./flips
 import ./rules { Meter, Rulebook }

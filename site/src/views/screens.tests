@@ -1,5 +1,5 @@
 // Whether the board and its buttons fit each size of screen, and where they go.
-import test_tabs { BoundingBox, BrowserTab, css, open_blank_tab, open_tab, wait }
+import test_tabs { BoundingBox, BrowserTab, css, wait }
 import ../helpers {
   Device, Screen, choose_easy, click_all, first_visit, is_within, load_board, nine_faults,
   open_puzzle, saved_layout, sky_of, tap_all,

@@ -1,4 +1,4 @@
-import test_tabs { BrowserTab, css, open_tab }
+import test_tabs { css, open_tab }
 import ../helpers {
   click_all, note_pitches, on_tick, open_puzzle, pitches, positions, sky_of, violet,
 }

@@ -2,7 +2,7 @@
 import icons { Icon }
 import ../game
 import ../player
-import ../puzzle/rules { Complaint, Rule }
+import ../puzzle/rules { Complaint }
 import ../words
 import ./finale { Congratulations }
 

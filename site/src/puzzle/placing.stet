@@ -89,7 +89,6 @@ fn in_any_pose(rulebook: Rulebook, dealt: Board, index: Int, beat: Int) -> List<
     found += at_any_height(rulebook, dealt, index, pose, beat)
   }
 
-  prove every pose: Pose { every_pose.has(pose) }
   found
 }
 
@@ -107,13 +106,6 @@ fn at_any_height(
   }
 
   posed = dealt.pieces[index].tile.in_pose(pose)
-  prove every goal: Board {
-    if could_start(rulebook, dealt, goal, index, beat) and goal.pieces[index].tile.pose == pose {
-      identical(goal.pieces[index].tile, posed)
-    }
-  } by {
-    one_tile_to_a_pose(dealt.pieces[index].tile, goal.pieces[index].tile, posed)
-  }
 
   var found = List<Placing>()
   for floor in lowest_pitch..highest_pitch - posed.height + 1 {

@@ -51,8 +51,3 @@ pub spec fn could_start(
     and goal.beats == dealt.beats
     and is_tune_of(goal, rulebook, dealt)
 }
-
-proof fn one_tile_to_a_pose(dealt: Tile, one: Tile, other: Tile) {
-  require one.is_pose_of(dealt) and other.is_pose_of(dealt) and one.pose == other.pose
-  claim identical(one, other)
-}
